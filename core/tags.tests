@@ -1,0 +1,76 @@
+test "a tag is read in any case and written in the usual one" {
+  (tag, written) = each(
+    ("en", "en"),
+    ("FIL", "fil"),
+    ("pt_br", "pt-BR"),
+    ("SR-lATN", "sr-Latn"),
+    ("zh_hant-tw", "zh-Hant-TW"),
+    ("es-419", "es-419"),
+    ("Abcdefgh", "abcdefgh"),
+    ("UND-tw", "und-TW"),
+    ("root", "und"),
+  )
+
+  expect "{Locale.parse(tag)}" == written
+  expect Locale.parse_lossy(tag) == Locale.parse(written)
+}
+
+test "each subtag lands in its own field" {
+  locale = Locale.parse("und-Hant-001")
+  expect locale.language is none
+  expect locale.script is some(script) and "{script}" == "Hant"
+  expect locale.region is some(region) and "{region}" == "001"
+}
+
+test "a malformed tag is refused" {
+  tag = each(
+    "",
+    "-",
+    "e",
+    "*",
+    "Latn",
+    "419",
+    "en-",
+    "-en",
+    "en--US",
+    " en",
+    "en US",
+    "é",
+    "x-foo",
+    "abcdefghi",
+    "en-abcdefghi",
+    "en_US.UTF-8",
+    "en\u{0}",
+  )
+
+  expect Locale.parse(tag) fails BadTag { .. }
+  expect Locale.parse_lossy(tag) fails BadTag { .. }
+}
+
+test "other subtags are dropped only on request" {
+  (tag, kept) = each(
+    ("de-CH-1996", "de-CH"),
+    ("de-1996", "de"),
+    ("ca-ES-valencia", "ca-ES"),
+    ("en-u-nu-latn", "en"),
+    ("en-x-gb", "en"),
+    ("en-US-GB", "en-US"),
+    ("sr-RS-Latn", "sr-RS"),
+    ("sr-Latn-Cyrl", "sr-Latn"),
+    ("zh-yue-HK", "zh-HK"),
+    ("zh-cmn-Hant", "zh-Hant"),
+  )
+
+  expect Locale.parse(tag) fails BadTag { .. }
+  expect "{Locale.parse_lossy(tag)}" == kept
+}
+
+test "a list is refused by naming its bad tag" {
+  expect Locale.parse_all(["en", "fr-CA"]) == [Locale.parse("en"), Locale.parse("fr-CA")]
+  expect Locale.parse_all(["en", "f"]) fails BadTag { tag: "f" }
+}
+
+test "whatever is read can be written and read back" (tag: Text) {
+  locale = Locale.parse_lossy(tag) catch _ { return }
+  expect Locale.parse("{locale}") == locale
+}
