@@ -26,6 +26,16 @@ pub Locale is Shown {
   }
 }
 
+// Returns the keys under which a table may have a row for this locale, the most specific first.
+internal fn Locale.patterns(self) -> [Locale; 4] {
+  [
+    self,
+    Locale { ..self, region: none },
+    Locale { ..self, script: none },
+    Locale { language: @language },
+  ]
+}
+
 pub data BadTag { tag: Text }
 
 pub BadTag is Shown {

@@ -1,0 +1,64 @@
+// Replaces old names for languages, scripts and regions with the current ones.
+
+import ./rows { Row, TableError, index_rows }
+import ./tags { Locale, Subtag, undetermined }
+
+pub type Aliases { rows: Map<Locale, Locale> }
+
+pub fn Aliases.new(rows: [Row]) -> Aliases fails TableError {
+  aliases = Aliases { rows: index_rows("aliases", rows) }
+  for old_name, _ in aliases.rows {
+    (names, repeated) = aliases.follow(old_name)
+    if repeated is some(name) {
+      start = names.find(name) else panic("a repeated name was seen before")
+      fail :alias_loop(names[start..] + [name])
+    }
+  }
+
+  aliases
+}
+
+// Returns the locale's current name. `new` refuses any loop that a row's own key leads to. Rows
+// could still combine to loop for some longer tag, which then keeps its last new name.
+pub fn Aliases.resolve(self, locale: Locale) -> Locale {
+  (names, _) = @follow(locale)
+  names.last() else panic("the locale is its own first name")
+}
+
+// Renames a locale until no row changes it. Returns each name that it has had, and the name that
+// came round again if there's a loop.
+fn Aliases.follow(self, locale: Locale) -> (List<Locale>, Locale?) {
+  var names = Set.of([locale]), current = locale
+  while @rename_once(current) is some(next) {
+    if not names.add(next) { return (names.into_list(), next) }
+    current = next
+  }
+
+  (names.into_list(), none)
+}
+
+// Applies the most specific row that changes the locale, if any does.
+fn Aliases.rename_once(self, locale: Locale) -> Locale? {
+  for language in [locale.language, none] {
+    for key in Locale { ..locale, language }.patterns() {
+      // Any locale without a language has the pattern "und", but that row is for "und" alone.
+      if key == undetermined and locale != undetermined { continue }
+      new_name = @rows.get(key) else continue
+      renamed = Locale {
+        language: rename_part(locale.language, key.language, new_name.language),
+        script: rename_part(locale.script, key.script, new_name.script),
+        region: rename_part(locale.region, key.region, new_name.region),
+      }
+
+      if renamed != locale { return renamed }
+    }
+  }
+
+  none
+}
+
+// A row replaces the parts that its key names, and otherwise only fills gaps. So with a row from sh
+// to sr-Latn, sh-Cyrl stays in Cyrillic.
+fn rename_part(part: Subtag?, in_key: Subtag?, replacement: Subtag?) -> Subtag? {
+  if in_key is not none { replacement } else { part else replacement }
+}

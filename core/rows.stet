@@ -1,0 +1,37 @@
+// What the tables have in common: their rows, and why they can be refused.
+
+import ./tags { Locale }
+
+// A row that leads from its first locale to its second.
+pub type Row = (Locale, Locale)
+
+// A loop is listed in order, and ends with the locale that it began with.
+pub type TableError = conflict(Conflict) | alias_loop(List<Locale>)
+
+// Two rows give different answers for the same key, so keeping either would be a guess.
+pub data Conflict { table_name: Text, key: Text }
+
+pub TableError is Shown {
+  fn text(self) -> Text {
+    match self {
+      :conflict(conflict) => "two rows of {conflict.table_name} disagree about {conflict.key}"
+      :alias_loop(locales) => "the aliases loop: {with_arrows(locales)}"
+    }
+  }
+}
+
+fn with_arrows(locales: [Locale]) -> Text { locales.map(locale => "{locale}").join(" -> ") }
+
+// Indexes rows by their first locale. A row may be repeated, but not contradicted.
+pub fn index_rows(table_name: Str, rows: [Row]) -> Map<Locale, Locale> fails TableError {
+  var index = Map<Locale, Locale>()
+  for (key, value) in rows {
+    if index.get(key) is some(earlier) and earlier != value {
+      fail :conflict(Conflict { table_name, key: "{key}" })
+    }
+
+    index[key] = value
+  }
+
+  index
+}
