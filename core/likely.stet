@@ -1,0 +1,41 @@
+// Guesses the parts that a locale leaves out.
+
+import ./rows { Row, TableError, index_rows }
+import ./tags { Locale, undetermined }
+
+pub type Likely { rows: Map<Locale, Locale> }
+
+pub fn Likely.new(rows: [Row]) -> Likely fails TableError {
+  Likely { rows: index_rows("likely", rows) }
+}
+
+// Adds whatever missing parts the table knows. "und" alone stays as it is, since a guess from
+// nothing would outrank the languages that a person did name.
+pub fn Likely.fill(self, locale: Locale) -> Locale {
+  // What a person has said is never overruled.
+  claim locale.language is none or result.language == locale.language
+  claim locale.script is none or result.script == locale.script
+  claim locale.region is none or result.region == locale.region
+
+  if locale == undetermined { return locale }
+
+  // A row may give only some of the parts, and those may lead to another row. Each adds at least
+  // one of the two that can be missing.
+  @fill_once(@fill_once(locale))
+}
+
+// Applies the most specific row that adds anything.
+fn Likely.fill_once(self, locale: Locale) -> Locale {
+  for key in locale.patterns() {
+    guess = @rows.get(key) else continue
+    fuller = Locale {
+      language: locale.language else guess.language,
+      script: locale.script else guess.script,
+      region: locale.region else guess.region,
+    }
+
+    if fuller != locale { return fuller }
+  }
+
+  locale
+}

@@ -1,0 +1,25 @@
+// Says what a locale means, however it's spelled, by applying the aliases and the likely parts.
+
+import ./aliases { Aliases }
+import ./likely { Likely }
+import ./rows { Row, TableError }
+import ./tags { Locale }
+
+pub type Naming { aliases: Aliases, likely: Likely }
+
+pub fn Naming.new(alias_rows: [Row], likely_rows: [Row]) -> Naming fails TableError {
+  aliases = Aliases.new(alias_rows)
+  current_rows = likely_rows.map(((key, guess)) => (aliases.resolve(key), aliases.resolve(guess)))
+  Naming { aliases, likely: Likely.new(current_rows) }
+}
+
+// Returns the locale under its current name, with every part that can be guessed.
+pub fn Naming.fill_out(self, locale: Locale) -> Locale { @likely.fill(@aliases.resolve(locale)) }
+
+// Returns the spelling by which parents and distances know a locale. Its script is written out, so
+// zh-TW and zh-Hant-TW are one locale. Its region isn't guessed, so en stays more general than
+// en-US.
+pub fn Naming.canonical(self, locale: Locale) -> Locale {
+  current = @aliases.resolve(locale)
+  Locale { ..@likely.fill(current), region: current.region }
+}
