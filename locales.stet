@@ -3,8 +3,15 @@
 
 pub module
 
+import ./core/distances
+import ./core/rows
+import ./core/tables
 import ./core/tags
 
 pub type Locale = tags.Locale
 pub type Subtag = tags.Subtag
 pub type BadTag = tags.BadTag
+pub type Tables = tables.Tables
+pub type Distance = distances.Distance
+pub type TableError = rows.TableError
+pub type Conflict = rows.Conflict

@@ -1,0 +1,53 @@
+// Reads a user's four tables, and puts their rows in one spelling.
+
+import ./distances { Distance, Distances }
+import ./naming { Naming }
+import ./parents { Parents }
+import ./rows { Row, TableError }
+import ./tags { BadTag, Locale, undetermined }
+
+// Tables that have been checked. Several matchers can be made from one.
+pub type Tables {
+  internal readonly naming: Naming,
+  internal readonly parents: Parents,
+  internal readonly distances: Distances,
+}
+
+// Any table may be left out. In a row's first tag, "und" stands for a language that isn't named.
+// - aliases: an old name and its replacement, as in ("iw", "he") or ("und-DD", "und-DE").
+// - likely: a locale and its likely parts, as in ("zh-TW", "zh-Hant-TW").
+// - parents: a child and its parent, as in ("es-MX", "es-419"), or "root" if it has none.
+// - distances: what's wanted, what's offered, and how far that is, as in ("ca", "es", 20).
+pub fn Tables.new(
+  aliases: [(Text, Text)] = [],
+  likely: [(Text, Text)] = [],
+  parents: [(Text, Text)] = [],
+  distances: [(Text, Text, Distance)] = [],
+) -> Tables fails BadTag | TableError {
+  naming = Naming.new(parse_rows(aliases), parse_rows(likely))
+  parent_rows = parse_rows(parents).map(((child, parent)) => {
+    // Root isn't a language, so an alias for "und" mustn't turn it into one.
+    (
+      naming.canonical(child),
+      if parent == undetermined { parent } else { naming.canonical(parent) },
+    )
+  })
+
+  distance_rows = distances.map(((wanted, offered, distance)) => {
+    (naming.canonical(Locale.parse(wanted)), naming.canonical(Locale.parse(offered)), distance)
+  })
+
+  Tables { naming, parents: Parents.new(parent_rows), distances: Distances.new(distance_rows) }
+}
+
+// Returns the locale under its current name, with every part that the tables can guess.
+pub fn Tables.fill_out(self, locale: Locale) -> Locale { @naming.fill_out(locale) }
+
+// Returns the locale with its script written out, then its parent, and so on.
+pub fn Tables.lineage(self, locale: Locale) -> List<Locale> {
+  @parents.lineage(@naming.canonical(locale))
+}
+
+fn parse_rows(rows: [(Text, Text)]) -> List<Row> fails BadTag {
+  rows.map(((key, value)) => (Locale.parse(key), Locale.parse(value)))
+}
