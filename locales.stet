@@ -4,6 +4,8 @@
 pub module
 
 import ./core/distances
+import ./core/matcher
+import ./core/profiles
 import ./core/rows
 import ./core/tables
 import ./core/tags
@@ -15,3 +17,9 @@ pub type Tables = tables.Tables
 pub type Distance = distances.Distance
 pub type TableError = rows.TableError
 pub type Conflict = rows.Conflict
+pub type Matcher = matcher.Matcher
+pub type Options = matcher.Options
+pub type UnsupportedDefault = matcher.UnsupportedDefault
+pub type Choice = matcher.Choice
+pub type Reason = matcher.Reason
+pub type Confidence = profiles.Confidence

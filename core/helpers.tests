@@ -1,4 +1,5 @@
 import ./rows { Row }
+import ./tables { Tables }
 import ./tags { Locale }
 
 pub fn tag(text: Str) -> Locale {
@@ -14,4 +15,51 @@ pub fn row_list(text: Str) -> List<Row> {
     (key, value) = word.cut('>')
     (tag(key), tag(value else panic("a row has two sides")))
   })
+}
+
+// A few rows in the style of Unicode's CLDR.
+pub fn sample_tables() -> Tables {
+  Tables.new(
+    aliases: [("iw", "he"), ("sh", "sr-Latn"), ("und-UK", "und-GB")],
+    likely: [
+      ("und", "en-Latn-US"),
+      ("da", "da-Latn-DK"),
+      ("de", "de-Latn-DE"),
+      ("en", "en-Latn-US"),
+      ("es", "es-Latn-ES"),
+      ("fr", "fr-Latn-FR"),
+      ("gsw", "gsw-Latn-CH"),
+      ("he", "he-Hebr-IL"),
+      ("hi", "hi-Deva-IN"),
+      ("nb", "nb-Latn-NO"),
+      ("pt", "pt-Latn-BR"),
+      ("ru", "ru-Cyrl-RU"),
+      ("sr", "sr-Cyrl-RS"),
+      ("sr-ME", "sr-Latn-ME"),
+      ("zh", "zh-Hans-CN"),
+      ("zh-Hant", "zh-Hant-TW"),
+      ("zh-TW", "zh-Hant-TW"),
+      ("zh-HK", "zh-Hant-HK"),
+      ("zh-MO", "zh-Hant-MO"),
+    ],
+    parents: [
+      ("en-AU", "en-001"),
+      ("en-GB", "en-001"),
+      ("en-IN", "en-001"),
+      ("es-MX", "es-419"),
+      ("es-AR", "es-419"),
+      ("pt-AO", "pt-PT"),
+      ("zh-MO", "zh-HK"),
+      ("hi-Latn", "en-IN"),
+    ],
+    distances: [
+      ("nb", "da", 8),
+      ("gsw", "de", 4),
+      ("sr", "sr-Latn", 5),
+      ("hi", "en", 40),
+      ("ru", "de", 51),
+    ],
+  ) catch e {
+    panic("{e}")
+  }
 }

@@ -1,0 +1,91 @@
+import ./helpers { sample_tables, tag, tag_list }
+
+// The last supported locale is the default.
+fn choice(supported: Str, requested: Str, options: Options = Options {}) -> Choice {
+  locales = tag_list(supported)
+  Matcher.new(sample_tables(), locales, locales[locales.size - 1], options)
+    .choose(tag_list(requested))
+}
+
+fn chosen(supported: Str, requested: Str, options: Options = Options {}) -> Text {
+  answer = choice(supported, requested, options)
+  "{answer.locale} {answer.confidence.name}"
+}
+
+test "an exact match beats another spelling of itself" {
+  expect chosen("en en-US", "en-US") == "en-US exact"
+  expect chosen("en-US en", "en") == "en exact"
+  expect chosen("he iw", "iw") == "iw exact"
+  expect chosen("en en-US", "en en-US") == "en exact"
+}
+
+test "an exact match wins even if nothing else has a cost" {
+  free = Options { other_region: 0, later_request: 0, max_distance: 0 }
+  expect chosen("fr de de-CH", "de-CH fr de", free) == "de-CH exact"
+}
+
+test "requests and supported locales are both filled out" {
+  expect chosen("zh zh-Hant en", "zh-TW") == "zh-Hant equivalent"
+  expect chosen("zh-CN zh-TW en", "zh-HK") == "zh-TW high"
+  expect chosen("iw en", "he-IL") == "iw equivalent"
+  expect chosen("sr sr-Latn en", "sh-BA") == "sr-Latn high"
+}
+
+test "another language or script needs a row, in that direction" {
+  expect chosen("da en", "nb") == "da low"
+  expect chosen("nb en", "da") == "en no_match"
+  expect chosen("sr-Latn en", "sr") == "sr-Latn low"
+  expect chosen("sr en", "sr-Latn") == "en no_match"
+  expect chosen("zh en", "zh-TW") == "en no_match"
+}
+
+test "an unknown script is a guess, which a known one beats" {
+  expect chosen("uz en", "uz-Cyrl en") == "uz low"
+  expect chosen("uz uz-Cyrl-AF en", "uz-Cyrl") == "uz-Cyrl-AF high"
+}
+
+test "a later request wins only by being enough nearer" {
+  expect chosen("de en", "de-CH en") == "de high"
+  expect chosen("da en", "nb en") == "en exact"
+  expect chosen("da en", "nb ja en") == "da low"
+  expect chosen("sr-Latn en", "sr en") == "sr-Latn low"
+  expect chosen("de en", "de-CH en", Options { later_request: 3 }) == "en exact"
+  expect choice("da en", "ja nb").reason == Reason { position: 1, distance: 8 }
+}
+
+test "a request is never too far down the list to match" {
+  expect chosen("fr en", "ja ".repeat(500) + "fr") == "fr exact"
+  huge = Options {
+    other_region: Int.max_value(),
+    later_request: Int.max_value(),
+    max_distance: Int.max_value(),
+  }
+
+  expect chosen("fr de en", "ja ja fr-CA de-AT", huge) == "fr high"
+}
+
+test "max_distance is the farthest that's allowed" {
+  expect chosen("de en", "ru") == "en no_match"
+  expect chosen("de en", "ru", Options { max_distance: 51 }) == "de low"
+}
+
+test "ties go to a named region, a relative, the person's region, the main one, and then the first" {
+  expect chosen("de de-CH en", "de-AT de-CH") == "de-CH high"
+  expect chosen("es es-419 en", "es-MX es") == "es-419 high"
+  expect chosen("es-AR es-419 en", "es-MX") == "es-419 high"
+  expect chosen("en-US en-GB", "en-AU") == "en-GB high"
+  expect chosen("de-DE de-CH en", "gsw") == "de-CH low"
+  expect chosen("de-CH de-DE en", "de-AT") == "de-DE high"
+  expect chosen("de-LU de-CH en", "de-AT") == "de-LU high"
+}
+
+test "with nothing to go on, it's the default" {
+  expect chosen("en fr", each("", "und", "ja ko")) == "fr no_match"
+  expect choice("en fr", "ja").reason is none
+  expect chosen("en de fr", "und de") == "de exact"
+}
+
+test "the default has to be supported" {
+  supported = tag_list(each("", "en fr"))
+  expect Matcher.new(sample_tables(), supported, tag("en-US")) fails UnsupportedDefault { .. }
+}

@@ -1,0 +1,50 @@
+// What the tables say of one locale, and how two locales compare.
+
+import ./tables { Tables }
+import ./tags { Locale }
+
+// The cases are in order, from the best to the worst.
+// - exact: the locale was requested just as it's written.
+// - equivalent: it's the same once both are filled out, as zh-TW and zh-Hant are.
+// - high: it has the same language and script.
+// - low: it has another language or script, which a row of distances allows, or only one of the two
+//   scripts is known.
+// - no_match: nothing was near enough, so it's the default.
+pub type Confidence = exact | equivalent | high | low | no_match
+
+// A locale as it was written, with what the tables say of it.
+pub type Profile {
+  pub readonly locale: Locale,
+  pub readonly full: Locale,
+  pub readonly canonical: Locale,
+  pub readonly lineage: List<Locale>,
+}
+
+pub fn Profile.new(tables: Tables, locale: Locale) -> Profile {
+  Profile {
+    locale,
+    full: tables.fill_out(locale),
+    canonical: tables.naming.canonical(locale),
+    lineage: tables.lineage(locale),
+  }
+}
+
+pub fn confidence(wanted: Profile, offered: Profile) -> Confidence {
+  if wanted.locale == offered.locale { return :exact }
+  if wanted.full == offered.full { return :equivalent }
+  if wanted.full.language == offered.full.language and wanted.full.script == offered.full.script {
+    :high
+  } else {
+    :low
+  }
+}
+
+// Returns how many steps each of two locales is below their nearest common ancestor. Smaller is
+// closer, and two that have none come after any that do.
+pub fn kinship(wanted: Profile, offered: Profile) -> (Int, Int) {
+  for steps_up, ancestor in wanted.lineage {
+    if offered.lineage.find(ancestor) is some(steps_down) { return (steps_up, steps_down) }
+  }
+
+  (wanted.lineage.size, 0)
+}
