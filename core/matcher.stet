@@ -1,5 +1,6 @@
 // Picks the supported locale that's nearest to a person's requests.
 
+import ./chains { fallback_chain }
 import ./distances { Distance }
 import ./profiles { Confidence, Profile, confidence, kinship }
 import ./tables { Tables }
@@ -41,6 +42,9 @@ pub data Choice {
 
   // Which request it answers. This is none if nothing matched.
   reason: Reason?,
+
+  // Where to look for a message, in order. It runs from `locale` to the default.
+  chain: List<Locale>,
 }
 
 // A position in the list of requests, and the distance from that request to the chosen locale.
@@ -62,6 +66,17 @@ pub fn Matcher.new(
 // Takes a person's locales, the most wanted first. If two requests do equally well, the earlier
 // one wins.
 pub fn Matcher.choose(self, requested: [Locale]) -> Choice {
+  winner = @best_candidate(requested)
+  locale = winner?.locale else @default_locale
+  Choice {
+    locale,
+    confidence: winner?.confidence else :no_match,
+    reason: winner?.reason,
+    chain: fallback_chain(@tables, @offers, locale, @default_locale),
+  }
+}
+
+fn Matcher.best_candidate(self, requested: [Locale]) -> Candidate? {
   named = @named_regions(requested)
   var best: Candidate? = none
   for position, locale in requested {
@@ -70,8 +85,7 @@ pub fn Matcher.choose(self, requested: [Locale]) -> Choice {
     best = candidate
   }
 
-  winner = best else return Choice { locale: @default_locale, confidence: :no_match, reason: none }
-  Choice { locale: winner.locale, confidence: winner.confidence, reason: winner.reason }
+  best
 }
 
 fn Matcher.cost(self, reason: Reason) -> i128 {

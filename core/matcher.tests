@@ -89,3 +89,8 @@ test "the default has to be supported" {
   supported = tag_list(each("", "en fr"))
   expect Matcher.new(sample_tables(), supported, tag("en-US")) fails UnsupportedDefault { .. }
 }
+
+test "the chain runs from the chosen locale to the default" {
+  expect choice("fr es es-419 en", "es-MX fr").chain == tag_list("es-419 es en")
+  expect choice("fr en", "ja").chain == tag_list("en")
+}
