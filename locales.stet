@@ -6,6 +6,7 @@ pub module
 import ./core/distances
 import ./core/matcher
 import ./core/profiles
+import ./core/reports
 import ./core/rows
 import ./core/tables
 import ./core/tags
@@ -23,3 +24,5 @@ pub type UnsupportedDefault = matcher.UnsupportedDefault
 pub type Choice = matcher.Choice
 pub type Reason = matcher.Reason
 pub type Confidence = profiles.Confidence
+pub type Catalogs<Message> = reports.Catalogs<Message>
+pub type Source = reports.Source

@@ -3,6 +3,7 @@
 import ./chains { fallback_chain }
 import ./distances { Distance }
 import ./profiles { Confidence, Profile, confidence, kinship }
+import ./reports { Catalogs, Source }
 import ./tables { Tables }
 import ./tags { Locale }
 
@@ -45,6 +46,16 @@ pub data Choice {
 
   // Where to look for a message, in order. It runs from `locale` to the default.
   chain: List<Locale>,
+}
+
+// Returns the first locale in the chain that has the message, or none if they all lack it.
+pub fn Choice.supplier<Message>(self, id: Str, catalogs: Catalogs<Message>) -> Locale? {
+  reports.supplier(@chain, id, catalogs)
+}
+
+// Returns the supplier of each message, in the order of the ids.
+pub fn Choice.report<Message>(self, ids: [Text], catalogs: Catalogs<Message>) -> List<Source> {
+  reports.report(@chain, ids, catalogs)
 }
 
 // A position in the list of requests, and the distance from that request to the chosen locale.

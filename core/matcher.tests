@@ -94,3 +94,10 @@ test "the chain runs from the chosen locale to the default" {
   expect choice("fr es es-419 en", "es-MX fr").chain == tag_list("es-419 es en")
   expect choice("fr en", "ja").chain == tag_list("en")
 }
+
+test "a choice reports on its own chain, for any type of message" {
+  catalogs = Map.of_pairs([(tag("en"), Map<Text, Int>.of_pairs([("hello", 1)]))])
+  answer = choice("fr en", "fr")
+  expect answer.supplier("hello", catalogs) == tag("en")
+  expect answer.report(["bye"], catalogs) == [Source { id: "bye", supplier: none }]
+}
