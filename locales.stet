@@ -4,6 +4,7 @@
 pub module
 
 import ./core/distances
+import ./core/header
 import ./core/matcher
 import ./core/profiles
 import ./core/reports
@@ -26,3 +27,9 @@ pub type Reason = matcher.Reason
 pub type Confidence = profiles.Confidence
 pub type Catalogs<Message> = reports.Catalogs<Message>
 pub type Source = reports.Source
+
+// Returns the locales of an Accept-Language header such as "da, en-GB;q=0.8", the most wanted
+// first. It skips "*", entries with a weight of 0, and entries that it can't read.
+pub fn parse_header_lossy(accept_language: Str) -> List<Locale> {
+  header.parse_header_lossy(accept_language)
+}
