@@ -9,10 +9,22 @@ pub type Parents {
   // How many ancestors a locale has. It covers each row's child, and all of their ancestors.
   depths: Map<Locale, Size>,
 }
+  claim every child, _ in @rows { @depths.has(child) }
+  claim depths_agree(@rows, @depths)
 
 // A row gives a child and its parent, or "und" if it has none. A loop is refused even if only part
 // of it is in the rows, as when en's parent is en-GB.
 pub fn Parents.new(rows: [Row]) -> Parents fails TableError {
+  claim if succeeds {
+    every row in rows { result.row_for(row.0) == row.1 }
+  }
+
+  claim if succeeds {
+    every child: Locale {
+      if result.row_for(child) is some(parent) { rows.has((child, parent)) }
+    }
+  }
+
   index = index_rows("parents", rows)
   var depths = Map<Locale, Size>()
   for child, _ in index { add_depths(index, child, edit depths) }
@@ -21,8 +33,15 @@ pub fn Parents.new(rows: [Row]) -> Parents fails TableError {
 
 // Returns the locale, then its parent, and so on.
 pub fn Parents.lineage(self, locale: Locale) -> List<Locale> {
+  claim terminates
+  claim result.size > 0 and result[0] == locale and @parent(result[result.size - 1]) is none
+  claim @is_climb(result)
+
   var lineage: List<Locale> = [locale], current = locale
   while parent_of(@rows, current) is some(parent) {
+    invariant lineage.size > 0 and lineage[lineage.size - 1] == current and @is_climb(lineage)
+    decreases @depth(current)
+
     lineage.push(parent)
     current = parent
   }
@@ -46,14 +65,78 @@ fn parent_of(rows: Map<Locale, Locale>, child: Locale) -> Locale? {
 // depths on the way back.
 fn add_depths(rows: Map<Locale, Locale>, start: Locale, edit depths: Map<Locale, Size>)
     fails TableError {
-  var path = Set<Locale>(), next: Locale? = start
+  proved require depths_agree(rows, depths)
+  claim if succeeds { depths_agree(rows, depths) and depths.has(start) }
+
+  // Only a real loop is refused.
+  claim if fails {
+    fails :parent_loop(cycle)
+      and cycle.size >= 2
+      and cycle[0] == cycle[cycle.size - 1]
+      and every at in 1..cycle.size { parent_of(rows, cycle[at - 1]) == cycle[at] }
+  }
+
+  claim every locale, _ in old depths { depths.has(locale) }
+
+  var path = List<Locale>(), positions = Map<Locale, Size>(), next: Locale? = start
   while next is some(locale) and not depths.has(locale) {
-    if path.position(locale) is some(at) { fail :parent_loop(path.keys()[at..] + [locale]) }
-    path.add(locale)
+    invariant if path.is_empty() {
+      next == start
+    } else {
+      path[0] == start and next == parent_of(rows, path[path.size - 1])
+    }
+
+    invariant every at in 1..path.size { parent_of(rows, path[at - 1]) == path[at] }
+    invariant every seen, at in positions { at < path.size and path[at] == seen }
+
+    if positions.get(locale) is some(at) { fail :parent_loop(path[at..] + [locale]) }
+    positions[locale] = path.size
+    path.push(locale)
     next = parent_of(rows, locale)
   }
 
-  for locale in reverse path.into_list() {
+  for locale in reverse path {
     depths[locale] = if parent_of(rows, locale) is some(parent) { depths[parent] + 1 } else { 0 }
   }
+}
+
+// The parent that the table's own row gives, if it has one.
+pub spec fn Parents.row_for(self, child: Locale) -> Locale? { @rows.get(child) }
+
+pub spec fn Parents.parent(self, child: Locale) -> Locale? { parent_of(@rows, child) }
+
+// Whether each locale in a path is followed by its parent.
+pub spec fn Parents.is_climb(self, path: [Locale]) -> Bool {
+  every at in 1..path.size { @parent(path[at - 1]) == path[at] }
+}
+
+spec fn depths_agree(rows: Map<Locale, Locale>, depths: Map<Locale, Size>) -> Bool {
+  every child, depth in depths {
+    if parent_of(rows, child) is some(parent) { depths.has(parent) and depths[parent] < depth }
+  }
+}
+
+// A locale that `depths` lacks has no row, so its parent can only be itself without a region.
+spec fn Parents.depth(self, locale: Locale) -> Int {
+  if @depths.get(locale) is some(depth) { return depth }
+  if locale.region is none {
+    0
+  } else {
+    1 + (@depths.get(Locale { ..locale, region: none }) else 0)
+  }
+}
+
+// In a table that was accepted, no climb comes back to where it began.
+pub proof fn never_loops(parents: Parents, path: [Locale]) {
+  require path.size >= 2, parents.is_climb(path)
+  claim path[path.size - 1] != path[0]
+
+  climbing_lowers_depth(parents, path)
+}
+
+proof fn climbing_lowers_depth(parents: Parents, path: [Locale]) {
+  require path.size >= 2, parents.is_climb(path)
+  claim parents.depth(path[path.size - 1]) < parents.depth(path[0])
+
+  if path.size > 2 { climbing_lowers_depth(parents, path[..path.size - 1]) }
 }

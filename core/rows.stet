@@ -25,6 +25,14 @@ fn with_arrows(locales: [Locale]) -> Text { locales.map(locale => "{locale}").jo
 
 // Indexes rows by their first locale. A row may be repeated, but not contradicted.
 pub fn index_rows(table_name: Str, rows: [Row]) -> Map<Locale, Locale> fails TableError {
+  claim if succeeds {
+    every row in rows { result.get(row.0) == row.1 }
+  }
+
+  claim if succeeds {
+    every key, value in result { rows.has((key, value)) }
+  }
+
   var index = Map<Locale, Locale>()
   for (key, value) in rows {
     if index.get(key) is some(earlier) and earlier != value {
