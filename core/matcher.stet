@@ -26,6 +26,8 @@ pub type Matcher {
   pub readonly default_locale: Locale,
   pub readonly options: Options,
 }
+  claim every offer in @offers { offer.is_from(@tables) }
+  claim any offer in @offers { offer.locale == @default_locale }
 
 // A default with no messages would leave a visitor with nothing to read.
 pub data UnsupportedDefault { locale: Locale }
@@ -69,14 +71,45 @@ pub fn Matcher.new(
   default_locale: Locale,
   options: Options = Options {},
 ) -> Matcher fails UnsupportedDefault {
+  claim fails == not supported.has(default_locale)
+  claim if succeeds {
+    result.default_locale == default_locale and result.options == options
+  }
+
+  claim if succeeds {
+    every locale: Locale { result.supports(locale) == supported.has(locale) }
+  }
+
   if not supported.has(default_locale) { fail UnsupportedDefault { locale: default_locale } }
   offers = supported.map(locale => Profile.new(tables, locale))
   Matcher { tables, offers, default_locale, options }
 }
 
+pub fn Matcher.supports(self, locale: Locale) -> Bool {
+  @offers.any(offer => offer.locale == locale)
+}
+
 // Takes a person's locales, the most wanted first. If two requests do equally well, the earlier
 // one wins.
 pub fn Matcher.choose(self, requested: [Locale]) -> Choice {
+  claim @supports(result.locale)
+
+  // An exact match for the first request always wins.
+  claim if requested.first() is some(first) and @supports(first) {
+    result.locale == first and result.confidence == :exact
+  }
+
+  // It's the default only if nothing is near enough, and otherwise nothing costs less.
+  claim (result.confidence == :no_match) == (result.reason is none)
+  claim if result.reason is some(reason) {
+    reason.position < requested.size
+      and @distance(requested[reason.position], result.locale) == reason.distance
+  } else {
+    result.locale == @default_locale
+  }
+
+  claim @is_unbeaten(result.reason, requested)
+
   winner = @best_candidate(requested)
   locale = winner?.locale else @default_locale
   Choice {
@@ -88,9 +121,32 @@ pub fn Matcher.choose(self, requested: [Locale]) -> Choice {
 }
 
 fn Matcher.best_candidate(self, requested: [Locale]) -> Candidate? {
+  claim if result is some(winner) {
+    winner.reason.position < requested.size and @answers(winner, requested[winner.reason.position])
+  }
+
+  claim if requested.first() is some(first) and @supports(first) {
+    result is some(winner) and winner.locale == first and winner.confidence == :exact
+  }
+
+  claim @is_unbeaten(result?.reason, requested)
+
   named = @named_regions(requested)
   var best: Candidate? = none
   for position, locale in requested {
+    invariant if best is some(leader) {
+      leader.reason.position < position and @answers(leader, requested[leader.reason.position])
+    }
+
+    invariant if position > 0 and @supports(requested[0]) {
+      best is some(leader)
+        and leader.locale == requested[0]
+        and leader.confidence == :exact
+        and leader.reason == Reason { position: 0, distance: 0 }
+    }
+
+    invariant @is_unbeaten(best?.reason, requested[..position])
+
     candidate = @nearest(locale, position, named) else continue
     if best is some(leader) and @cost(leader.reason) <= @cost(candidate.reason) { continue }
     best = candidate
@@ -116,9 +172,43 @@ fn Matcher.named_regions(self, requested: [Locale]) -> Map<Locale, Int> {
 
 // Returns the best offer for one request, if any is near enough.
 fn Matcher.nearest(self, locale: Locale, position: Size, named: Map<Locale, Int>) -> Candidate? {
+  claim if result is some(found) {
+    found.reason.position == position and @answers(found, locale)
+  }
+
+  claim if @supports(locale) {
+    result is some(found)
+      and found.locale == locale
+      and found.confidence == :exact
+      and found.reason.distance == 0
+  }
+
+  claim every offer in @offers {
+    if @distance(locale, offer.locale) is some(distance) {
+      result is some(found) and found.reason.distance <= distance
+    }
+  }
+
   wanted = Profile.new(@tables, locale)
   var best: (Candidate, Rank)? = none
-  for offer in @offers {
+  for at, offer in @offers {
+    invariant if best is some((found, rank)) {
+      found.reason.position == position
+        and @answers(found, locale)
+        and rank.0 == found.reason.distance
+        and rank.1 == Int(found.confidence)
+    }
+
+    invariant every earlier in @offers[..at] {
+      if earlier.locale == locale { best is some((found, _)) and found.confidence == :exact }
+    }
+
+    invariant every earlier in @offers[..at] {
+      if @distance(locale, earlier.locale) is some(distance) {
+        best is some((found, _)) and found.reason.distance <= distance
+      }
+    }
+
     distance = @distance_between(wanted.full, offer.full) else continue
     fit = confidence(wanted, offer)
     rank = (distance, Int(fit), @tie_break(wanted, offer, named))
@@ -150,4 +240,30 @@ fn Matcher.tie_break(self, wanted: Profile, offer: Profile, named: Map<Locale, I
 fn Matcher.distance_between(self, wanted: Locale, offered: Locale) -> Distance? {
   distance = try @tables.distances.between(wanted, offered, @options.other_region)
   if distance <= @options.max_distance { distance } else { none }
+}
+
+// The distance between two locales as they're written, or none if it's too far.
+pub spec fn Matcher.distance(self, wanted: Locale, offered: Locale) -> Distance? {
+  @distance_between(@tables.fill_out(wanted), @tables.fill_out(offered))
+}
+
+// Whether no request has a supported locale in reach that would cost less than the winner.
+pub spec fn Matcher.is_unbeaten(self, winner: Reason?, requested: [Locale]) -> Bool {
+  every position, wanted in requested {
+    every offer in @offers {
+      if @distance(wanted, offer.locale) is some(distance) {
+        winner is some(reason)
+          and reason.position * @options.later_request + reason.distance
+            <= position * @options.later_request + distance
+      }
+    }
+  }
+}
+
+// Whether a candidate is a supported locale that says truly how near it is to this request.
+spec fn Matcher.answers(self, candidate: Candidate, wanted: Locale) -> Bool {
+  @supports(candidate.locale)
+    and @distance(wanted, candidate.locale) == candidate.reason.distance
+    and candidate.confidence != :no_match
+    and (candidate.confidence == :exact) == (candidate.locale == wanted)
 }

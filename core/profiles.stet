@@ -21,12 +21,19 @@ pub type Profile {
 }
 
 pub fn Profile.new(tables: Tables, locale: Locale) -> Profile {
+  claim result.locale == locale and result.is_from(tables)
+
   Profile {
     locale,
     full: tables.fill_out(locale),
     canonical: tables.naming.canonical(locale),
     lineage: tables.lineage(locale),
   }
+}
+
+// Whether a profile is what these tables say of its locale.
+pub spec fn Profile.is_from(self, tables: Tables) -> Bool {
+  @full == tables.fill_out(@locale) and @canonical == tables.naming.canonical(@locale)
 }
 
 pub fn confidence(wanted: Profile, offered: Profile) -> Confidence {
