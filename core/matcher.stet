@@ -1,6 +1,6 @@
 // Picks the supported locale that's nearest to a person's requests.
 
-import ./chains { fallback_chain }
+import ./chains { fallback_chain, runs_without_repeats }
 import ./distances { Distance }
 import ./profiles { Confidence, Profile, confidence, kinship }
 import ./reports { Catalogs, Source }
@@ -52,11 +52,18 @@ pub data Choice {
 
 // Returns the first locale in the chain that has the message, or none if they all lack it.
 pub fn Choice.supplier<Message>(self, id: Str, catalogs: Catalogs<Message>) -> Locale? {
+  claim reports.is_supplier(result, @chain, id, catalogs)
+
   reports.supplier(@chain, id, catalogs)
 }
 
 // Returns the supplier of each message, in the order of the ids.
 pub fn Choice.report<Message>(self, ids: [Text], catalogs: Catalogs<Message>) -> List<Source> {
+  claim result.size == ids.size
+  claim every at, source in result {
+    source.id == ids[at] and reports.is_supplier(source.supplier, @chain, source.id, catalogs)
+  }
+
   reports.report(@chain, ids, catalogs)
 }
 
@@ -109,6 +116,15 @@ pub fn Matcher.choose(self, requested: [Locale]) -> Choice {
   }
 
   claim @is_unbeaten(result.reason, requested)
+
+  // The chain never repeats, and only a row of parents can change its script before the default.
+  claim runs_without_repeats(result.chain, result.locale, @default_locale)
+  claim every locale in result.chain { @supports(locale) }
+  claim every locale in result.chain[..result.chain.size - 1] {
+    script = @tables.fill_out(locale).script
+    script == @tables.fill_out(result.locale).script
+      or @tables.parents.has_row_into(script, @tables.lineage(result.locale))
+  }
 
   winner = @best_candidate(requested)
   locale = winner?.locale else @default_locale

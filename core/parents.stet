@@ -1,7 +1,7 @@
 // Says which locale each one inherits its messages from. Every locale here is in canonical form.
 
 import ./rows { Row, TableError, index_rows }
-import ./tags { Locale, undetermined }
+import ./tags { Locale, Subtag, undetermined }
 
 pub type Parents {
   rows: Map<Locale, Locale>,
@@ -36,10 +36,17 @@ pub fn Parents.lineage(self, locale: Locale) -> List<Locale> {
   claim terminates
   claim result.size > 0 and result[0] == locale and @parent(result[result.size - 1]) is none
   claim @is_climb(result)
+  claim every ancestor in result {
+    ancestor.script == locale.script or @has_row_into(ancestor.script, result)
+  }
 
   var lineage: List<Locale> = [locale], current = locale
   while parent_of(@rows, current) is some(parent) {
     invariant lineage.size > 0 and lineage[lineage.size - 1] == current and @is_climb(lineage)
+    invariant every ancestor in lineage {
+      ancestor.script == locale.script or @has_row_into(ancestor.script, lineage)
+    }
+
     decreases @depth(current)
 
     lineage.push(parent)
@@ -108,6 +115,13 @@ pub spec fn Parents.parent(self, child: Locale) -> Locale? { parent_of(@rows, ch
 // Whether each locale in a path is followed by its parent.
 pub spec fn Parents.is_climb(self, path: [Locale]) -> Bool {
   every at in 1..path.size { @parent(path[at - 1]) == path[at] }
+}
+
+// Whether the table has a row that gives one of these locales a parent in this script.
+pub spec fn Parents.has_row_into(self, script: Subtag?, lineage: [Locale]) -> Bool {
+  any child in lineage {
+    @row_for(child) is some(parent) and parent != undetermined and parent.script == script
+  }
 }
 
 spec fn depths_agree(rows: Map<Locale, Locale>, depths: Map<Locale, Size>) -> Bool {

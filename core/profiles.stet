@@ -19,6 +19,7 @@ pub type Profile {
   pub readonly canonical: Locale,
   pub readonly lineage: List<Locale>,
 }
+  claim @canonical.script == @full.script
 
 pub fn Profile.new(tables: Tables, locale: Locale) -> Profile {
   claim result.locale == locale and result.is_from(tables)
@@ -32,9 +33,7 @@ pub fn Profile.new(tables: Tables, locale: Locale) -> Profile {
 }
 
 // Whether a profile is what these tables say of its locale.
-pub spec fn Profile.is_from(self, tables: Tables) -> Bool {
-  @full == tables.fill_out(@locale) and @canonical == tables.naming.canonical(@locale)
-}
+pub spec fn Profile.is_from(self, tables: Tables) -> Bool { @full == tables.fill_out(@locale) }
 
 pub fn confidence(wanted: Profile, offered: Profile) -> Confidence {
   if wanted.locale == offered.locale { return :exact }

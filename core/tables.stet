@@ -45,6 +45,10 @@ pub fn Tables.fill_out(self, locale: Locale) -> Locale { @naming.fill_out(locale
 
 // Returns the locale with its script written out, then its parent, and so on.
 pub fn Tables.lineage(self, locale: Locale) -> List<Locale> {
+  claim every ancestor in result {
+    ancestor.script == @fill_out(locale).script or @parents.has_row_into(ancestor.script, result)
+  }
+
   @parents.lineage(@naming.canonical(locale))
 }
 
