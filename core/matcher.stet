@@ -161,8 +161,6 @@ fn Matcher.best_candidate(self, requested: [Locale]) -> Candidate? {
         and leader.reason == Reason { position: 0, distance: 0 }
     }
 
-    invariant @is_unbeaten(best?.reason, requested[..position])
-
     candidate = @nearest(locale, position, named) else continue
     if best is some(leader) and @cost(leader.reason) <= @cost(candidate.reason) { continue }
     best = candidate

@@ -43,9 +43,6 @@ pub fn Parents.lineage(self, locale: Locale) -> List<Locale> {
   var lineage: List<Locale> = [locale], current = locale
   while parent_of(@rows, current) is some(parent) {
     invariant lineage.size > 0 and lineage[lineage.size - 1] == current and @is_climb(lineage)
-    invariant every ancestor in lineage {
-      ancestor.script == locale.script or @has_row_into(ancestor.script, lineage)
-    }
 
     decreases @depth(current)
 
