@@ -15,3 +15,29 @@
 5. A parent table with a loop is refused.
 6. Each message comes from the first locale in my chain that has it, and is reported as missing
    only if none has.
+
+## Other rules
+- Tags ignore case, and may use `_` for `-`. `Locale.parse` refuses variants and extensions, as in
+  de-CH-1996, and the `_lossy` calls drop them.
+- A header's `*`, its entries with a weight of 0 and its unreadable entries are skipped. A weight of
+  0 doesn't keep a locale out of the choice or the chain.
+- The default has to be one of the supported locales.
+- Two spellings of one locale, such as he and iw, may both be supported. Each has its own catalog,
+  so a chain may have both.
+- Aliases apply again and again, the most specific first. An alias replaces the parts that its key
+  names, and otherwise only fills gaps. If rows only loop together, for a tag that's longer than any
+  of their keys, the table is accepted and that tag keeps its last new name.
+- The likely parts never fill out `und` alone, since that guess would outrank a real request.
+- Rows of parents and distances are for a locale's likely script, so a row for zh doesn't cover
+  zh-Hant.
+- A loop of parents may pass through an ordinary parent, so `("en", "en-GB")` is refused unless
+  en-GB has a row too. A row between two spellings of one locale, such as `("zh-Hans", "zh")`, is a
+  loop as well.
+- Only a row of parents lets a chain change script. A row of distances affects just the choice.
+- An unknown script may be matched with a known one, at the distance for another region. In a chain
+  it counts as a different script.
+- A row gives the whole distance, with nothing added for a region. If several apply, one that names
+  the wanted region goes first, and then one that names the offered region.
+- Equal totals go to the earlier request. Within a request, ties go to the higher confidence, then a
+  region that the person also listed, the closest relative by parents, the person's own region, the
+  language's main region, and the first in the supported list.
