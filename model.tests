@@ -1,0 +1,147 @@
+// A slow, plain model of the package, written from README.md and NOTES.md. It only scans rows, and
+// imports nothing, so that a bug in the package can't be in the model too.
+
+// There are few subtags, so that rows and requests often meet.
+pub type Language = aa | bb | cc
+pub type Script = latn | cyrl
+pub type Region = us | gb
+pub data Tag { language: Language? = none, script: Script? = none, region: Region? = none }
+
+// As a parent, this is "root".
+pub const und = Tag {}
+
+pub fn Tag.text(self) -> Text {
+  script: Text = if @script is some(part) { "-{part.name}" } else { "" }
+  region: Text = if @region is some(part) { "-{part.name}" } else { "" }
+  "{@language?.name else "und"}{script}{region}"
+}
+
+fn Tag.without_region(self) -> Tag { Tag { ..self, region: none } }
+
+// Whether the tag has each part that a row's key names.
+fn Tag.fits(self, key: Tag) -> Bool {
+  (key.language is none or key.language == @language)
+    and (key.script is none or key.script == @script)
+    and (key.region is none or key.region == @region)
+}
+
+// The most specific key has the smallest value.
+fn Tag.vagueness(self) -> (Bool, Bool, Bool) {
+  (@language is none, @script is none, @region is none)
+}
+
+fn Tag.without_parts_of(self, key: Tag) -> Tag {
+  Tag {
+    language: if key.language is none { @language } else { none },
+    script: if key.script is none { @script } else { none },
+    region: if key.region is none { @region } else { none },
+  }
+}
+
+fn Tag.filled_from(self, other: Tag) -> Tag {
+  Tag {
+    language: @language else other.language,
+    script: @script else other.script,
+    region: @region else other.region,
+  }
+}
+
+pub data Rows {
+  aliases: List<(Tag, Tag)> = [],
+  likely: List<(Tag, Tag)> = [],
+  parents: List<(Tag, Tag)> = [],
+  distances: List<(Tag, Tag, u8)> = [],
+}
+
+// Returns the name that the most specific alias changes a tag to, if any changes it.
+fn Rows.renamed(self, tag: Tag) -> Tag? {
+  @aliases
+    .filter(((key, _)) => tag.fits(key) and (key != und or tag == und))
+    .sorted_by(((key, _)) => key.vagueness())
+    .map(((key, name)) => tag.without_parts_of(key).filled_from(name))
+    .first_where(name => name != tag)
+}
+
+// Returns a tag's last new name.
+fn Rows.current(self, tag: Tag) -> Tag {
+  var names: List<Tag> = [tag]
+  while @renamed(names[names.size - 1]) is some(name) and not names.has(name) { names.push(name) }
+  names[names.size - 1]
+}
+
+fn Rows.current_likely(self) -> List<(Tag, Tag)> {
+  @likely.map(((key, guess)) => (@current(key), @current(guess)))
+}
+
+pub fn Rows.fill_out(self, written: Tag) -> Tag {
+  var tag = @current(written)
+  if tag == und { return und }
+  likely = @current_likely()
+  loop {
+    (_, guess) = likely
+        .filter(((key, _)) => key.language == tag.language and tag.fits(key))
+        .filter(((_, guess)) => tag.filled_from(guess) != tag)
+        .min_by(((key, _)) => key.vagueness())
+      else return tag
+    tag = tag.filled_from(guess)
+  }
+}
+
+// A tag under its current name, with its language and script filled in but not its region.
+fn Rows.with_script(self, tag: Tag) -> Tag {
+  Tag { ..@fill_out(tag), region: @current(tag).region }
+}
+
+fn Rows.current_parents(self) -> List<(Tag, Tag)> {
+  @parents.map(((child, parent)) => {
+    (@with_script(child), if parent == und { und } else { @with_script(parent) })
+  })
+}
+
+fn Rows.current_distances(self) -> List<(Tag, Tag, u8)> {
+  @distances.map(((from, to, distance)) => (@with_script(from), @with_script(to), distance))
+}
+
+fn parent_in(rows: [(Tag, Tag)], child: Tag) -> Tag? {
+  match rows.first_where(row => row.0 == child) {
+    some((_, parent)) => if parent == und { none } else { parent }
+    none => if child.region is none { none } else { child.without_region() }
+  }
+}
+
+pub fn Rows.lineage(self, tag: Tag) -> List<Tag> {
+  parents = @current_parents()
+  var lineage: List<Tag> = [@with_script(tag)]
+  while parent_in(parents, lineage[lineage.size - 1]) is some(parent) { lineage.push(parent) }
+  lineage
+}
+
+pub fn Rows.distance(self, request: Tag, offer: Tag) -> Int? {
+  (wanted, offered) = (@fill_out(request), @fill_out(offer))
+  if wanted == offered { return 0 }
+  applying =
+    @current_distances().filter(((from, to, _)) => covers(from, wanted) and covers(to, offered))
+  if applying.min_by(((from, to, _)) => (from.region is none, to.region is none)) is some(row) {
+    return if row.2 <= 50 { Int(row.2) } else { none }
+  }
+
+  is_same_language = wanted.language is not none and wanted.language == offered.language
+  could_be_same_script =
+    wanted.script == offered.script or wanted.script is none or offered.script is none
+  if is_same_language and could_be_same_script { 4 } else { none }
+}
+
+fn covers(side: Tag, tag: Tag) -> Bool { side == tag or side == tag.without_region() }
+
+pub fn Rows.chain(self, supported: [Tag], chosen: Tag, default_tag: Tag) -> List<Tag> {
+  var found: List<Tag> = [chosen]
+  for step in @lineage(chosen) {
+    found += supported.filter(tag => @with_script(tag) == step)
+    if step.region is none {
+      main_region = Tag { ..step, region: @fill_out(step).region }
+      found += supported.filter(tag => @with_script(tag) == main_region)
+    }
+  }
+
+  Set.of(found[..found.find(default_tag) else found.size]).into_list() + [default_tag]
+}
