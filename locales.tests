@@ -1,6 +1,6 @@
 // Tries the whole package on generated tables, against the model in model.tests.
 
-import ./model { Language, Region, Rows, Script, Tag }
+import ./model { Fault, Language, Region, Rows, Script, Tag }
 
 fn Tag.locale(self) -> Locale {
   Locale.parse(@text()) catch e { panic("{e}") }
@@ -21,31 +21,30 @@ fn Rows.tables(self) -> Tables {
   )
 }
 
-// Most generated tables have a loop or a conflict, so this keeps just the rows that can be added.
-fn Rows.without_bad_rows(self) -> Rows {
-  var kept = Rows {}
-  for row in @aliases {
-    kept.keep_if_valid(Rows { ..kept, aliases: kept.aliases + [row] })
+fn Rows.refusal(self) -> Fault? {
+  _ = @tables() catch TableError(problem) {
+    return match problem {
+      :conflict(conflict) => Fault.conflict(conflict.table_name)
+      :alias_loop(_) => Fault.alias_loop
+      :parent_loop(_) => Fault.parent_loop
+    }
   }
 
-  for row in @likely {
-    kept.keep_if_valid(Rows { ..kept, likely: kept.likely + [row] })
-  }
-
-  for row in @parents {
-    kept.keep_if_valid(Rows { ..kept, parents: kept.parents + [row] })
-  }
-
-  for row in @distances {
-    kept.keep_if_valid(Rows { ..kept, distances: kept.distances + [row] })
-  }
-
-  kept
+  none
 }
 
-fn Rows.keep_if_valid(edit self, take larger: Rows) {
-  _ = larger.tables() catch TableError(_) { return }
-  self = larger
+test "tables are refused only for a fault that the model finds, and always then" (generated: Rows) {
+  (good, bad) = generated.sift()
+  expect good.refusal() is none
+
+  // Sifting never tries a row that mends an earlier one, so whole tables are tried too.
+  for given in bad + [generated, Rows { ..good, parents: generated.parents }] {
+    if given.refusal() is some(fault) {
+      expect given.faults().has(fault)
+    } else {
+      expect given.faults().is_empty()
+    }
+  }
 }
 
 fn all_tags() -> List<Tag> {

@@ -62,7 +62,7 @@ fn Rows.renamed(self, tag: Tag) -> Tag? {
     .first_where(name => name != tag)
 }
 
-// Returns a tag's last new name.
+// Returns a tag's last new name. It can only be renamed again if the aliases loop.
 fn Rows.current(self, tag: Tag) -> Tag {
   var names: List<Tag> = [tag]
   while @renamed(names[names.size - 1]) is some(name) and not names.has(name) { names.push(name) }
@@ -115,6 +115,62 @@ pub fn Rows.lineage(self, tag: Tag) -> List<Tag> {
   while parent_in(parents, lineage[lineage.size - 1]) is some(parent) { lineage.push(parent) }
   lineage
 }
+
+pub type Fault = conflict(Text) | alias_loop | parent_loop
+
+// Returns every reason to refuse the rows.
+pub fn Rows.faults(self) -> List<Fault> {
+  parents = @current_parents()
+  distances = @current_distances().map(((from, to, distance)) => ((from, to), distance))
+  var faults = List<Fault>()
+  if disagree(@aliases) { faults.push(:conflict("aliases")) }
+  if disagree(@current_likely()) { faults.push(:conflict("likely")) }
+  if disagree(parents) { faults.push(:conflict("parents")) }
+  if disagree(distances) { faults.push(:conflict("distances")) }
+  if @aliases.any(((key, _)) => @renamed(@current(key)) is not none) { faults.push(:alias_loop) }
+  if parents.any(((child, _)) => climbs_forever(parents, child)) { faults.push(:parent_loop) }
+  faults
+}
+
+fn disagree<K: Equal, V: Equal>(rows: [(K, V)]) -> Bool {
+  rows.any(a => rows.any(b => a.0 == b.0 and a.1 != b.1))
+}
+
+// A climb that ends uses each row at most once, and drops at most one region before and after it.
+fn climbs_forever(parents: [(Tag, Tag)], start: Tag) -> Bool {
+  var tag = start
+  for _ in 0..2 * parents.size + 2 { tag = parent_in(parents, tag) else return false }
+  true
+}
+
+// Most generated tables have a loop or a conflict. This adds their rows one at a time, and returns
+// the good ones, and each table that a bad one would have made.
+pub fn Rows.sift(self) -> (Rows, List<Rows>) {
+  var good = Rows {}, bad = List<Rows>()
+  for row in @aliases {
+    good.grow_to(Rows { ..good, aliases: good.aliases + [row] }, edit bad)
+  }
+
+  for row in @likely {
+    good.grow_to(Rows { ..good, likely: good.likely + [row] }, edit bad)
+  }
+
+  for row in @parents {
+    good.grow_to(Rows { ..good, parents: good.parents + [row] }, edit bad)
+  }
+
+  for row in @distances {
+    good.grow_to(Rows { ..good, distances: good.distances + [row] }, edit bad)
+  }
+
+  (good, bad)
+}
+
+fn Rows.grow_to(edit self, take larger: Rows, edit bad: List<Rows>) {
+  if larger.faults().is_empty() { self = larger } else { bad.push(larger) }
+}
+
+pub fn Rows.without_bad_rows(self) -> Rows { @sift().0 }
 
 pub fn Rows.distance(self, request: Tag, offer: Tag) -> Int? {
   (wanted, offered) = (@fill_out(request), @fill_out(offer))
