@@ -1,6 +1,7 @@
 // Tries the whole package on generated tables, against the model in model.tests.
 
-import ./model { Fault, Language, Region, Rows, Script, Tag }
+import random
+import ./model { Costs, Fault, Language, Region, Rows, Script, Tag }
 
 fn Tag.locale(self) -> Locale {
   Locale.parse(@text()) catch e { panic("{e}") }
@@ -69,35 +70,57 @@ test "every tag is filled out, and has its ancestors, as in the model" (generate
   }
 }
 
-test "the choice and its chain agree with the model" (
+// Compares the choice with the model's. It then stops supporting the winner and chooses again,
+// until the default wins, so that ties further down are tried too. With no costs, `Options` is left
+// as it is.
+fn expect_choices(given: Rows, offers: [Tag], default_tag: Tag, requests: [Tag], costs: Costs?) {
+  built = given.tables()
+  settings = if costs is some(Costs { other_region, later_request, max_distance }) {
+    Options { other_region, later_request, max_distance }
+  } else {
+    Options {}
+  }
+
+  matches = given.matches(offers, requests, costs else Costs {})
+  var supported = copy offers
+  loop {
+    chooser = Matcher.new(built, as_locales(supported), default_tag.locale(), settings)
+    choice = chooser.choose(as_locales(requests))
+    best = matches.first_where(found => supported.has(found.offer))
+    winner = best?.offer else default_tag
+    expect choice.locale == winner.locale()
+    expect choice.confidence.name == (best?.fit.name else "no_match")
+    expect choice.reason
+      == best.map(found => Reason { position: found.position, distance: found.distance })
+    expect choice.chain == as_locales(given.chain(supported, winner, default_tag))
+    if winner == default_tag { return }
+    supported.retain(tag => tag != winner)
+  }
+}
+
+test "each choice and its chain agree with the model" (
   generated: Rows,
   others: List<Tag>,
   default_tag: Tag,
   requests: List<Tag>,
+  costs: Costs?,
 ) {
-  given = generated.without_bad_rows()
-  supported = others + [default_tag]
-  choice = Matcher.new(given.tables(), as_locales(supported), default_tag.locale())
-    .choose(as_locales(requests))
-  chosen = supported.first_where(tag => tag.locale() == choice.locale) else panic("it's supported")
+  expect_choices(generated.without_bad_rows(), others + [default_tag], default_tag, requests, costs)
+}
 
-  // Each is a cost, a request's position and a distance.
-  var reachable = List<(Int, Int, Int)>()
-  for position, request in requests {
-    for offer in supported {
-      distance = given.distance(request, offer) else continue
-      reachable.push((5 * position + distance, position, distance))
-    }
-  }
+type FewTags = List<Tag> where it.size <= 3
 
-  if reachable.min() is some((_, position, distance)) {
-    expect choice.reason == Reason { position, distance }
-    expect given.distance(requests[position], chosen) == distance
-  } else {
-    expect choice.confidence == :no_match and chosen == default_tag
-  }
-
-  expect choice.chain == as_locales(given.chain(supported, chosen, default_tag))
+// With so many offers, most choices are ties and most chains are long.
+test "they agree when every tag is supported" (
+  generated: Rows,
+  seed: u64,
+  requests: FewTags,
+  costs: Costs?,
+) {
+  var supported = all_tags(), rng = random.new(seed)
+  rng.shuffle(edit supported)
+  default_tag = supported[rng.below(supported.size)]
+  expect_choices(generated.without_bad_rows(), supported, default_tag, requests, costs)
 }
 
 test "without rows of parents, a chain has one language and one script" (

@@ -4,7 +4,7 @@
 // There are few subtags, so that rows and requests often meet.
 pub type Language = aa | bb | cc
 pub type Script = latn | cyrl
-pub type Region = us | gb
+pub type Region = us | gb | ca
 pub data Tag { language: Language? = none, script: Script? = none, region: Region? = none }
 
 // As a parent, this is "root".
@@ -172,22 +172,95 @@ fn Rows.grow_to(edit self, take larger: Rows, edit bad: List<Rows>) {
 
 pub fn Rows.without_bad_rows(self) -> Rows { @sift().0 }
 
-pub fn Rows.distance(self, request: Tag, offer: Tag) -> Int? {
+// The three numbers of `Options`, with the defaults that README.md gives.
+pub data Costs { other_region: u8 = 4, later_request: u8 = 5, max_distance: u8 = 50 }
+
+fn Rows.distance(self, request: Tag, offer: Tag, other_region: u8) -> u8? {
   (wanted, offered) = (@fill_out(request), @fill_out(offer))
   if wanted == offered { return 0 }
   applying =
     @current_distances().filter(((from, to, _)) => covers(from, wanted) and covers(to, offered))
   if applying.min_by(((from, to, _)) => (from.region is none, to.region is none)) is some(row) {
-    return if row.2 <= 50 { Int(row.2) } else { none }
+    return row.2
   }
 
   is_same_language = wanted.language is not none and wanted.language == offered.language
   could_be_same_script =
     wanted.script == offered.script or wanted.script is none or offered.script is none
-  if is_same_language and could_be_same_script { 4 } else { none }
+  if is_same_language and could_be_same_script { other_region } else { none }
 }
 
 fn covers(side: Tag, tag: Tag) -> Bool { side == tag or side == tag.without_region() }
+
+// The confidences of a match, from the best to the worst.
+pub type Fit = exact | equivalent | high | low
+
+fn Rows.fit(self, request: Tag, offer: Tag) -> Fit {
+  (wanted, offered) = (@fill_out(request), @fill_out(offer))
+  if request == offer {
+    :exact
+  } else if wanted == offered {
+    :equivalent
+  } else if wanted.without_region() == offered.without_region() {
+    :high
+  } else {
+    :low
+  }
+}
+
+// Returns the fewest steps up from the request, and then down to the offer.
+fn Rows.steps_between(self, request: Tag, offer: Tag) -> (Int, Int)? {
+  (ups, downs) = (@lineage(request), @lineage(offer))
+  ups.filter_map(tag => (try ups.find(tag), try downs.find(tag))).min()
+}
+
+// The fields are in the order in which NOTES.md breaks ties, and the smaller value wins.
+pub data Rank {
+  total: Int,
+  position: Int,
+  fit: Int,
+  is_unlisted: Bool,
+  listed_at: Int,
+  is_unrelated: Bool,
+  steps: (Int, Int),
+  is_abroad: Bool,
+  is_minor_region: Bool,
+}
+
+pub Rank is Ordered
+
+pub data Match { offer: Tag, position: Int, distance: u8, fit: Fit, rank: Rank }
+
+// Returns each pair of a request and a supported locale in its reach, the best first.
+pub fn Rows.matches(self, supported: [Tag], requests: [Tag], costs: Costs) -> List<Match> {
+  var matches = List<Match>()
+  for offer in supported {
+    offered = @fill_out(offer)
+    listed_at = requests.find_where(tag => tag.region is not none and @fill_out(tag) == offered)
+    for position, request in requests {
+      distance = @distance(request, offer, costs.other_region) else continue
+      if distance > costs.max_distance { continue }
+      fit = @fit(request, offer)
+      steps = @steps_between(request, offer)
+      rank = Rank {
+        total: position * costs.later_request + distance,
+        position,
+        fit: Int(fit),
+        is_unlisted: listed_at is none,
+        listed_at: listed_at else 0,
+        is_unrelated: steps is none,
+        steps: steps else (0, 0),
+        is_abroad: offered.region != @fill_out(request).region,
+        is_minor_region: offered != @fill_out(@with_script(offer).without_region()),
+      }
+
+      matches.push(Match { offer, position, distance, fit, rank })
+    }
+  }
+
+  // The sort is stable, so the order of the supported list breaks the last tie.
+  matches.sorted_by(found => found.rank)
+}
 
 pub fn Rows.chain(self, supported: [Tag], chosen: Tag, default_tag: Tag) -> List<Tag> {
   var found: List<Tag> = [chosen]
