@@ -83,6 +83,11 @@ pub fn Matcher.new(
     result.default_locale == default_locale and result.options == options
   }
 
+  // The claims of `choose` speak of the matcher's own tables and offers, so those have to be the
+  // caller's.
+  claim if succeeds { identical(result.tables, old tables) }
+  claim if succeeds { result.offers.map(offer => offer.locale) == supported }
+
   claim if succeeds {
     every locale: Locale { result.supports(locale) == supported.has(locale) }
   }

@@ -69,6 +69,9 @@ test "max_distance is the farthest that's allowed" {
   expect chosen("de en", "ru", Options { max_distance: 51 }) == "de low"
 }
 
+// These are the numbers that README.md gives.
+expect Options {} == Options { other_region: 4, later_request: 5, max_distance: 50 }
+
 test "ties go to a named region, a relative, the person's region, the main one, and then the first" {
   expect chosen("de de-CH en", "de-AT de-CH") == "de-CH high"
   expect chosen("es es-419 en", "es-MX es") == "es-419 high"

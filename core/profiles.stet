@@ -33,7 +33,11 @@ pub fn Profile.new(tables: Tables, locale: Locale) -> Profile {
 }
 
 // Whether a profile is what these tables say of its locale.
-pub spec fn Profile.is_from(self, tables: Tables) -> Bool { @full == tables.fill_out(@locale) }
+pub spec fn Profile.is_from(self, tables: Tables) -> Bool {
+  @full == tables.fill_out(@locale)
+    and @canonical == tables.naming.canonical(@locale)
+    and @lineage == tables.lineage(@locale)
+}
 
 pub fn confidence(wanted: Profile, offered: Profile) -> Confidence {
   if wanted.locale == offered.locale { return :exact }
