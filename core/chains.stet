@@ -18,44 +18,56 @@ pub fn fallback_chain(
     locale == chosen or any offer in offers { offer.locale == locale }
   }
 
-  claim every locale in result[..result.size - 1] {
-    tables.fill_out(locale).script == tables.fill_out(chosen).script
-      or tables.parents.has_row_into(tables.fill_out(locale).script, tables.lineage(chosen))
-  }
+  claim follows_ancestors(result, tables, offers, chosen)
+  claim every locale in result[..result.size - 1] { tables.may_mix(chosen, locale) }
 
-  lineage = tables.lineage(chosen)
-  spec script = tables.fill_out(chosen).script
+  forms = tables.fallbacks(chosen)
   var candidates: List<Locale> = [chosen]
-  for ancestor in lineage {
+  for done, form in forms {
     invariant candidates.size > 0 and candidates[0] == chosen
     invariant every locale in candidates {
-      locale == chosen or any offer in offers {
-        offer.locale == locale
-          and (offer.full.script == script
-            or tables.parents.has_row_into(offer.full.script, lineage))
-      }
+      locale == chosen or any offer in offers { offer.locale == locale }
     }
 
-    candidates.append(spellings(offers, ancestor))
-
-    // A language's main region stands in for it, so de-AT falls back to de-DE even without a de.
-    main_region = Locale {
-      ..ancestor,
-      region: ancestor.region else tables.fill_out(ancestor).region,
+    invariant every locale in candidates { place(tables, chosen, locale) <= done }
+    invariant every offer in offers {
+      if place(tables, chosen, offer.locale) <= done { candidates.has(offer.locale) }
     }
 
-    candidates.append(spellings(offers, main_region))
+    invariant passes_over_none(candidates, tables, offers, chosen)
+
+    candidates.append(spellings(offers, form))
   }
 
-  ending_with(candidates, default_locale)
+  prove every locale in candidates { tables.may_mix(chosen, locale) }
+  prove every offer in offers {
+    if place(tables, chosen, offer.locale) <= forms.size { candidates.has(offer.locale) }
+  }
+
+  chain = ending_with(candidates, default_locale)
+  prove every at, link in chain {
+    every offer in offers {
+      if place(tables, chosen, offer.locale) < place(tables, chosen, link) {
+        chain[..at].has(offer.locale)
+      }
+    }
+  } by {
+    prove has_all_before(chain[..at], candidates, link)
+    spec first = candidates.find(link) else candidates.size
+    prove candidates[..first].has(offer.locale)
+  }
+
+  chain
 }
 
 // Returns the supported locales that have this canonical form.
 fn spellings(offers: [Profile], canonical: Locale) -> List<Locale> {
   claim every locale in result {
-    any offer in offers {
-      offer.locale == locale and offer.full.script == canonical.script
-    }
+    any offer in offers { offer.locale == locale and offer.canonical == canonical }
+  }
+
+  claim every offer in offers {
+    if offer.canonical == canonical { result.has(offer.locale) }
   }
 
   offers.filter_map(offer => if offer.canonical == canonical { offer.locale } else { none })
@@ -66,16 +78,63 @@ fn ending_with(candidates: [Locale], last: Locale) -> List<Locale> {
   proved require candidates.size > 0
   claim runs_without_repeats(result, candidates[0], last)
   claim every locale in result[..result.size - 1] { candidates.has(locale) }
+  claim every at, link in result { has_all_before(result[..at], candidates, link) }
 
   var chain = List<Locale>()
   for at, locale in candidates {
     invariant if at == 0 { chain.is_empty() } else { chain.size > 0 and chain[0] == candidates[0] }
+    invariant every earlier in 0..at { chain.has(candidates[earlier]) }
+    invariant every index, link in chain { has_all_before(chain[..index], candidates, link) }
 
     if locale == last { break }
     chain.push_unique(locale)
   }
 
   chain + [last]
+}
+
+spec fn has_all_before(links: [Locale], candidates: [Locale], link: Locale) -> Bool {
+  every at in 0..(candidates.find(link) else candidates.size) { links.has(candidates[at]) }
+}
+
+// How soon a locale should be tried for someone who was given `chosen`. The choice is at 0, its
+// fallbacks follow in order, and every other locale is one past the last of those.
+pub spec fn place(tables: Tables, chosen: Locale, locale: Locale) -> Int {
+  forms = tables.fallbacks(chosen)
+  if locale == chosen {
+    0
+  } else {
+    1 + (forms.find(tables.naming.canonical(locale)) else forms.size)
+  }
+}
+
+// Whether each link comes after every supported locale that has an earlier place.
+pub spec fn passes_over_none(
+  chain: [Locale],
+  tables: Tables,
+  offers: [Profile],
+  chosen: Locale,
+) -> Bool {
+  every at, link in chain {
+    every offer in offers {
+      if place(tables, chosen, offer.locale) < place(tables, chosen, link) {
+        chain[..at].has(offer.locale)
+      }
+    }
+  }
+}
+
+pub spec fn follows_ancestors(
+  chain: [Locale],
+  tables: Tables,
+  offers: [Profile],
+  chosen: Locale,
+) -> Bool {
+  chain.size > 0
+    and passes_over_none(chain, tables, offers, chosen)
+    and every link in chain[..chain.size - 1] {
+      place(tables, chosen, link) <= tables.fallbacks(chosen).size
+    }
 }
 
 pub spec fn runs_without_repeats(chain: [Locale], first: Locale, last: Locale) -> Bool {

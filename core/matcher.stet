@@ -1,6 +1,6 @@
 // Picks the supported locale that's nearest to a person's requests.
 
-import ./chains { fallback_chain, runs_without_repeats }
+import ./chains { fallback_chain, follows_ancestors, runs_without_repeats }
 import ./distances { Distance }
 import ./profiles { Confidence, Profile, confidence, kinship }
 import ./reports { Catalogs, Source }
@@ -122,14 +122,16 @@ pub fn Matcher.choose(self, requested: [Locale]) -> Choice {
 
   claim @is_unbeaten(result.reason, requested)
 
-  // The chain never repeats, and only a row of parents can change its script before the default.
+  // The chain never repeats, and only a row of parents can change its language or script before the
+  // default.
   claim runs_without_repeats(result.chain, result.locale, @default_locale)
   claim every locale in result.chain { @supports(locale) }
   claim every locale in result.chain[..result.chain.size - 1] {
-    script = @tables.fill_out(locale).script
-    script == @tables.fill_out(result.locale).script
-      or @tables.parents.has_row_into(script, @tables.lineage(result.locale))
+    @tables.may_mix(result.locale, locale)
   }
+
+  // On its way to the default it has the choice's supported fallbacks, in order, and nothing else.
+  claim follows_ancestors(result.chain, @tables, @offers, result.locale)
 
   winner = @best_candidate(requested)
   locale = winner?.locale else @default_locale

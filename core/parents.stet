@@ -1,7 +1,7 @@
 // Says which locale each one inherits its messages from. Every locale here is in canonical form.
 
 import ./rows { Row, TableError, index_rows }
-import ./tags { Locale, Subtag, undetermined }
+import ./tags { Locale, undetermined }
 
 pub type Parents {
   rows: Map<Locale, Locale>,
@@ -34,10 +34,9 @@ pub fn Parents.new(rows: [Row]) -> Parents fails TableError {
 // Returns the locale, then its parent, and so on.
 pub fn Parents.lineage(self, locale: Locale) -> List<Locale> {
   claim terminates
-  claim result.size > 0 and result[0] == locale and @parent(result[result.size - 1]) is none
-  claim @is_climb(result)
+  claim @is_lineage(result, locale)
   claim every ancestor in result {
-    ancestor.script == locale.script or @has_row_into(ancestor.script, result)
+    reads_alike(ancestor, locale) or @has_row_into(ancestor, result)
   }
 
   var lineage: List<Locale> = [locale], current = locale
@@ -114,10 +113,20 @@ pub spec fn Parents.is_climb(self, path: [Locale]) -> Bool {
   every at in 1..path.size { @parent(path[at - 1]) == path[at] }
 }
 
-// Whether the table has a row that gives one of these locales a parent in this script.
-pub spec fn Parents.has_row_into(self, script: Subtag?, lineage: [Locale]) -> Bool {
+// Whether a path climbs from this locale all the way to the top.
+pub spec fn Parents.is_lineage(self, path: [Locale], start: Locale) -> Bool {
+  path.size > 0 and path[0] == start and @is_climb(path) and @parent(path[path.size - 1]) is none
+}
+
+pub spec fn reads_alike(a: Locale, b: Locale) -> Bool {
+  a.language == b.language and a.script == b.script
+}
+
+// Whether the table has a row that gives one of the lineage a parent in the target's language and
+// script.
+pub spec fn Parents.has_row_into(self, target: Locale, lineage: [Locale]) -> Bool {
   any child in lineage {
-    @row_for(child) is some(parent) and parent != undetermined and parent.script == script
+    @row_for(child) is some(parent) and parent != undetermined and reads_alike(parent, target)
   }
 }
 

@@ -1,5 +1,6 @@
 // What the tables say of one locale, and how two locales compare.
 
+import ./parents { reads_alike }
 import ./tables { Tables }
 import ./tags { Locale }
 
@@ -19,7 +20,7 @@ pub type Profile {
   pub readonly canonical: Locale,
   pub readonly lineage: List<Locale>,
 }
-  claim @canonical.script == @full.script
+  claim reads_alike(@canonical, @full)
 
 pub fn Profile.new(tables: Tables, locale: Locale) -> Profile {
   claim result.locale == locale and result.is_from(tables)

@@ -2,7 +2,7 @@
 
 import ./distances { Distance, Distances }
 import ./naming { Naming }
-import ./parents { Parents }
+import ./parents { Parents, reads_alike }
 import ./rows { Row, TableError }
 import ./tags { BadTag, Locale, undetermined }
 
@@ -45,11 +45,47 @@ pub fn Tables.fill_out(self, locale: Locale) -> Locale { @naming.fill_out(locale
 
 // Returns the locale with its script written out, then its parent, and so on.
 pub fn Tables.lineage(self, locale: Locale) -> List<Locale> {
+  claim @parents.is_lineage(result, @naming.canonical(locale))
   claim every ancestor in result {
-    ancestor.script == @fill_out(locale).script or @parents.has_row_into(ancestor.script, result)
+    reads_alike(ancestor, @fill_out(locale)) or @parents.has_row_into(ancestor, result)
   }
 
   @parents.lineage(@naming.canonical(locale))
+}
+
+// Returns the canonical forms in which to look for a locale's messages, in order. Each ancestor is
+// followed by its main region, so de-AT falls back to de-DE even without a de. An ancestor that
+// names a region is just listed twice.
+internal fn Tables.fallbacks(self, locale: Locale) -> List<Locale> {
+  spec lineage = @lineage(locale)
+  claim result.size == 2 * lineage.size
+  claim every at, form in result {
+    ancestor = lineage[at / 2]
+    if at % 2 == 0 or ancestor.region is not none {
+      form == ancestor
+    } else {
+      form == Locale { ..ancestor, region: @fill_out(ancestor).region }
+    }
+  }
+
+  claim every form in result {
+    reads_alike(form, @fill_out(locale)) or @parents.has_row_into(form, lineage)
+  }
+
+  var forms = List<Locale>()
+  for ancestor in @lineage(locale) {
+    forms.push(ancestor)
+    forms.push(Locale { ..ancestor, region: ancestor.region else @fill_out(ancestor).region })
+  }
+
+  forms
+}
+
+// Whether a locale is in the choice's language and script, or in those that a row of parents leads
+// to from the choice or its ancestors.
+internal spec fn Tables.may_mix(self, chosen: Locale, locale: Locale) -> Bool {
+  reads_alike(@fill_out(locale), @fill_out(chosen))
+    or @parents.has_row_into(@fill_out(locale), @lineage(chosen))
 }
 
 fn parse_rows(rows: [(Text, Text)]) -> List<Row> fails BadTag {
