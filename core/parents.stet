@@ -1,6 +1,6 @@
 // Says which locale each one inherits its messages from. Every locale here is in canonical form.
 
-import ./rows { Row, TableError, index_rows }
+import ./rows { Row, TableError, disagree, index_rows, is_index_of }
 import ./tags { Locale, undetermined }
 
 pub type Parents {
@@ -15,20 +15,20 @@ pub type Parents {
 // A row gives a child and its parent, or "und" if it has none. A loop is refused even if only part
 // of it is in the rows, as when en's parent is en-GB.
 pub fn Parents.new(rows: [Row]) -> Parents fails TableError {
-  claim if succeeds {
-    every row in rows { result.row_for(row.0) == row.1 }
-  }
-
-  claim if succeeds {
-    every child: Locale {
-      if result.row_for(child) is some(parent) { rows.has((child, parent)) }
-    }
+  claim terminates
+  claim if succeeds { result.holds(rows) and not has_loop(rows) }
+  claim if disagree(rows) {
+    fails :conflict(_)
+  } else {
+    succeeds or (fails :parent_loop(cycle) and is_loop(rows, cycle))
   }
 
   index = index_rows("parents", rows)
   var depths = Map<Locale, Size>()
   for child, _ in index { add_depths(index, child, edit depths) }
-  Parents { rows: index, depths }
+  parents = Parents { rows: index, depths }
+  proof rules_out_loops(parents, rows)
+  parents
 }
 
 // Returns the locale, then its parent, and so on.
@@ -92,6 +92,12 @@ fn add_depths(rows: Map<Locale, Locale>, start: Locale, edit depths: Map<Locale,
     invariant every at in 1..path.size { parent_of(rows, path[at - 1]) == path[at] }
     invariant every seen, at in positions { at < path.size and path[at] == seen }
 
+    // Each step uses a new row, or else drops a region or reaches the top.
+    decreases (
+      rows.keys().count(child => not positions.has(child)),
+      if next is some(step) { 1 + Int(step.region is not none) } else { 0 },
+    )
+
     if positions.get(locale) is some(at) { fail :parent_loop(path[at..] + [locale]) }
     positions[locale] = path.size
     path.push(locale)
@@ -100,6 +106,33 @@ fn add_depths(rows: Map<Locale, Locale>, start: Locale, edit depths: Map<Locale,
 
   for locale in reverse path {
     depths[locale] = if parent_of(rows, locale) is some(parent) { depths[parent] + 1 } else { 0 }
+  }
+}
+
+// Whether these rows make one locale the parent of another, by a row or for lack of one.
+pub spec fn is_parent(rows: [Row], child: Locale, parent: Locale) -> Bool {
+  if any row in rows { row.0 == child } {
+    rows.has((child, parent)) and parent != undetermined
+  } else {
+    child.region is not none and parent == Locale { ..child, region: none }
+  }
+}
+
+// Whether a path climbs by these rows, and comes back to where it began.
+pub spec fn is_loop(rows: [Row], path: [Locale]) -> Bool {
+  path.size >= 2
+    and path[0] == path[path.size - 1]
+    and every at in 1..path.size { is_parent(rows, path[at - 1], path[at]) }
+}
+
+pub spec fn has_loop(rows: [Row]) -> Bool {
+  any path: List<Locale> { is_loop(rows, path) }
+}
+
+// Whether the table has just these rows, and gives each locale the parent that they say.
+pub spec fn Parents.holds(self, rows: [Row]) -> Bool {
+  is_index_of(@rows, rows) and every child: Locale {
+    every parent: Locale { (@parent(child) == parent) == is_parent(rows, child, parent) }
   }
 }
 
@@ -152,6 +185,15 @@ pub proof fn never_loops(parents: Parents, path: [Locale]) {
   claim path[path.size - 1] != path[0]
 
   climbing_lowers_depth(parents, path)
+}
+
+proof fn rules_out_loops(parents: Parents, rows: [Row]) {
+  require parents.holds(rows)
+  claim not has_loop(rows)
+
+  prove every path: List<Locale> { not is_loop(rows, path) } by {
+    if is_loop(rows, path) { never_loops(parents, path) }
+  }
 }
 
 proof fn climbing_lowers_depth(parents: Parents, path: [Locale]) {

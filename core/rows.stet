@@ -25,13 +25,8 @@ fn with_arrows(locales: [Locale]) -> Text { locales.map(locale => "{locale}").jo
 
 // Indexes rows by their first locale. A row may be repeated, but not contradicted.
 pub fn index_rows(table_name: Str, rows: [Row]) -> Map<Locale, Locale> fails TableError {
-  claim if succeeds {
-    every row in rows { result.get(row.0) == row.1 }
-  }
-
-  claim if succeeds {
-    every key, value in result { rows.has((key, value)) }
-  }
+  claim if succeeds { is_index_of(result, rows) }
+  claim if disagree(rows) { fails :conflict(_) } else { succeeds }
 
   var index = Map<Locale, Locale>()
   for (key, value) in rows {
@@ -43,4 +38,16 @@ pub fn index_rows(table_name: Str, rows: [Row]) -> Map<Locale, Locale> fails Tab
   }
 
   index
+}
+
+// Whether an index has all of these rows, and no others.
+pub spec fn is_index_of(index: Map<Locale, Locale>, rows: [Row]) -> Bool {
+  (every row in rows { index.get(row.0) == row.1 })
+    and every key, value in index { rows.has((key, value)) }
+}
+
+pub spec fn disagree(rows: [Row]) -> Bool {
+  any a in rows {
+    any b in rows { a.0 == b.0 and a.1 != b.1 }
+  }
 }
