@@ -265,7 +265,12 @@ fn Matcher.distance_between(self, wanted: Locale, offered: Locale) -> Distance? 
 
 // The distance between two locales as they're written, or none if it's too far.
 pub spec fn Matcher.distance(self, wanted: Locale, offered: Locale) -> Distance? {
-  @distance_between(@tables.fill_out(wanted), @tables.fill_out(offered))
+  distance = try @tables.distances.between(
+    @tables.fill_out(wanted),
+    @tables.fill_out(offered),
+    @options.other_region,
+  )
+  if distance > @options.max_distance { none } else { distance }
 }
 
 // Whether no request has a supported locale in reach that would cost less than the winner.
