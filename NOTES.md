@@ -33,7 +33,10 @@
 - A loop of parents may pass through an ordinary parent, so `("en", "en-GB")` is refused unless
   en-GB has a row too. A row between two spellings of one locale, such as `("zh-Hans", "zh")`, is a
   loop as well.
-- Only a row of parents lets a chain change script. A row of distances affects just the choice.
+- As a parent, "root" means none, and so does a tag that's an alias of `und`. A row for "root" only
+  covers `und`, so `("en", "root")` and `("root", "en")` aren't a loop.
+- Only a row of parents lets a chain change language or script. A row of distances affects just the
+  choice.
 - An unknown script may be matched with a known one, at the distance for another region. In a chain
   it counts as a different script.
 - A row gives the whole distance, with nothing added for a region. If several apply, one that names

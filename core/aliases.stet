@@ -1,11 +1,14 @@
 // Replaces old names for languages, scripts and regions with the current ones.
 
-import ./rows { Row, TableError, index_rows }
+import ./rows { Row, TableError, disagree, index_rows, is_index_of }
 import ./tags { Locale, Subtag, undetermined }
 
 pub type Aliases { rows: Map<Locale, Locale> }
 
 pub fn Aliases.new(rows: [Row]) -> Aliases fails TableError {
+  claim if succeeds { result.holds(rows) }
+  claim if disagree(rows) { fails :conflict(_) } else { succeeds or fails :alias_loop(_) }
+
   aliases = Aliases { rows: index_rows("aliases", rows) }
   for old_name, _ in aliases.rows {
     (names, repeated) = aliases.follow(old_name)
@@ -62,3 +65,5 @@ fn Aliases.rename_once(self, locale: Locale) -> Locale? {
 fn rename_part(part: Subtag?, in_key: Subtag?, replacement: Subtag?) -> Subtag? {
   if in_key is not none { replacement } else { part else replacement }
 }
+
+pub spec fn Aliases.holds(self, rows: [Row]) -> Bool { is_index_of(@rows, rows) }

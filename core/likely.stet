@@ -1,11 +1,14 @@
 // Guesses the parts that a locale leaves out.
 
-import ./rows { Row, TableError, index_rows }
+import ./rows { Row, TableError, disagree, index_rows, is_index_of }
 import ./tags { Locale, undetermined }
 
 pub type Likely { rows: Map<Locale, Locale> }
 
 pub fn Likely.new(rows: [Row]) -> Likely fails TableError {
+  claim if succeeds { result.holds(rows) }
+  claim if disagree(rows) { fails :conflict(_) } else { succeeds }
+
   Likely { rows: index_rows("likely", rows) }
 }
 
@@ -39,3 +42,5 @@ fn Likely.fill_once(self, locale: Locale) -> Locale {
 
   locale
 }
+
+pub spec fn Likely.holds(self, rows: [Row]) -> Bool { is_index_of(@rows, rows) }

@@ -2,15 +2,34 @@
 
 import ./aliases { Aliases }
 import ./likely { Likely }
-import ./rows { Row, TableError }
+import ./rows { Row, TableError, disagree }
 import ./tags { Locale }
 
 pub type Naming { aliases: Aliases, likely: Likely }
 
 pub fn Naming.new(alias_rows: [Row], likely_rows: [Row]) -> Naming fails TableError {
+  claim if succeeds {
+    result.aliases.holds(alias_rows) and result.likely.holds(renamed(result.aliases, likely_rows))
+  }
+
+  claim if Aliases.new(alias_rows) returns aliases {
+    if disagree(renamed(aliases, likely_rows)) { fails :conflict(_) } else { succeeds }
+  } else {
+    fails :conflict(_) or fails :alias_loop(_)
+  }
+
   aliases = Aliases.new(alias_rows)
-  current_rows = likely_rows.map(((key, guess)) => (aliases.resolve(key), aliases.resolve(guess)))
+  current_rows = renamed(aliases, likely_rows)
   Naming { aliases, likely: Likely.new(current_rows) }
+}
+
+fn renamed(aliases: Aliases, rows: [Row]) -> List<Row> {
+  claim result.size == rows.size
+  claim every at, row in rows {
+    result[at] == (aliases.resolve(row.0), aliases.resolve(row.1))
+  }
+
+  rows.map(((key, guess)) => (aliases.resolve(key), aliases.resolve(guess)))
 }
 
 // Returns the locale under its current name, with every part that can be guessed.

@@ -1,9 +1,9 @@
 // Reads a user's four tables, and puts their rows in one spelling.
 
-import ./distances { Distance, Distances }
+import ./distances { Distance, DistanceRow, Distances, distances_disagree }
 import ./naming { Naming }
-import ./parents { Parents, reads_alike }
-import ./rows { Row, TableError }
+import ./parents { Parents, has_loop, is_loop, reads_alike }
+import ./rows { Row, TableError, disagree }
 import ./tags { BadTag, Locale, undetermined }
 
 // Tables that have been checked. Several matchers can be made from one.
@@ -24,19 +24,33 @@ pub fn Tables.new(
   parents: [(Text, Text)] = [],
   distances: [(Text, Text, Distance)] = [],
 ) -> Tables fails BadTag | TableError {
+  // Accepted tables have all the given rows and no others, and their parents don't loop.
+  claim if succeeds {
+    identical(result.naming, Naming.new(parse_rows(aliases), parse_rows(likely)))
+      and result.parents.holds(read_parents(result.naming, parents))
+      and result.distances.holds(read_distances(result.naming, distances))
+      and not has_loop(read_parents(result.naming, parents))
+  }
+
+  // Once the rows are read, they're only refused for a loop that's in them, or two that disagree.
+  claim if parse_rows(aliases) returns alias_rows
+      and parse_rows(likely) returns likely_rows
+      and Naming.new(alias_rows, likely_rows) returns naming
+      and read_parents(naming, parents) returns parent_rows
+      and read_distances(naming, distances) returns distance_rows {
+    has_conflict = disagree(parent_rows) or distances_disagree(distance_rows)
+    fails == (has_conflict or has_loop(parent_rows))
+      and if fails {
+        (fails :conflict(_) and has_conflict)
+          or (fails :parent_loop(cycle) and is_loop(parent_rows, cycle))
+      }
+  } else {
+    fails and not (fails :parent_loop(_))
+  }
+
   naming = Naming.new(parse_rows(aliases), parse_rows(likely))
-  parent_rows = parse_rows(parents).map(((child, parent)) => {
-    // Root isn't a language, so an alias for "und" mustn't turn it into one.
-    (
-      naming.canonical(child),
-      if parent == undetermined { parent } else { naming.canonical(parent) },
-    )
-  })
-
-  distance_rows = distances.map(((wanted, offered, distance)) => {
-    (naming.canonical(Locale.parse(wanted)), naming.canonical(Locale.parse(offered)), distance)
-  })
-
+  parent_rows = read_parents(naming, parents)
+  distance_rows = read_distances(naming, distances)
   Tables { naming, parents: Parents.new(parent_rows), distances: Distances.new(distance_rows) }
 }
 
@@ -88,6 +102,47 @@ internal spec fn Tables.may_mix(self, chosen: Locale, locale: Locale) -> Bool {
     or @parents.has_row_into(@fill_out(locale), @lineage(chosen))
 }
 
+fn read_parents(naming: Naming, rows: [(Text, Text)]) -> List<Row> fails BadTag {
+  claim succeeds == (parse_rows(rows) succeeds)
+  claim if succeeds {
+    result.size == rows.size and every at, row in rows {
+      (child, parent) = (Locale.parse(row.0), Locale.parse(row.1))
+      result[at].0 == naming.canonical(child)
+        and result[at].1
+          == if parent == undetermined { undetermined } else { naming.canonical(parent) }
+    }
+  }
+
+  parse_rows(rows).map(((child, parent)) => {
+    // Root isn't a language, so an alias for "und" mustn't turn it into one.
+    (
+      naming.canonical(child),
+      if parent == undetermined { parent } else { naming.canonical(parent) },
+    )
+  })
+}
+
+fn read_distances(naming: Naming, rows: [(Text, Text, Distance)]) -> List<DistanceRow>
+    fails BadTag {
+  claim fails == any row in rows { Locale.parse(row.0) fails or Locale.parse(row.1) fails }
+  claim if succeeds {
+    result.size == rows.size and every at, row in rows {
+      result[at]
+        == (naming.canonical(Locale.parse(row.0)), naming.canonical(Locale.parse(row.1)), row.2)
+    }
+  }
+
+  rows.map(((wanted, offered, distance)) => {
+    (naming.canonical(Locale.parse(wanted)), naming.canonical(Locale.parse(offered)), distance)
+  })
+}
+
 fn parse_rows(rows: [(Text, Text)]) -> List<Row> fails BadTag {
+  claim fails == any row in rows { Locale.parse(row.0) fails or Locale.parse(row.1) fails }
+  claim if succeeds {
+    result.size == rows.size
+      and every at, row in rows { result[at] == (Locale.parse(row.0), Locale.parse(row.1)) }
+  }
+
   rows.map(((key, value)) => (Locale.parse(key), Locale.parse(value)))
 }

@@ -27,6 +27,12 @@ test "root means no parent, whatever the tables say of und" {
   expect tables.lineage(tag("pt-PT")) == tag_list("pt-PT")
 }
 
+test "a row for root is only for und, so it closes no loop" {
+  tables = Tables.new(parents: [("en", "root"), ("root", "en")])
+  expect tables.lineage(tag("en")) == tag_list("en")
+  expect tables.lineage(tag("und")) == tag_list("und en")
+}
+
 test "a row of distances is for the likely script" {
   tables = Tables.new(likely: [("zh", "zh-Hans-CN"), ("yue", "yue-Hant-HK")], distances: [
     ("yue", "zh", 10),
