@@ -7,7 +7,12 @@ pub type Aliases { rows: Map<Locale, Locale> }
 
 pub fn Aliases.new(rows: [Row]) -> Aliases fails TableError {
   claim if succeeds { result.holds(rows) }
-  claim if disagree(rows) { fails :conflict(_) } else { succeeds or fails :alias_loop(_) }
+  claim if disagree(rows) {
+    fails :conflict(_)
+  } else {
+    succeeds
+      or (fails :alias_loop(cycle) and Aliases { rows: index_rows("aliases", rows) }.is_loop(cycle))
+  }
 
   aliases = Aliases { rows: index_rows("aliases", rows) }
   for old_name, _ in aliases.rows {
@@ -31,8 +36,17 @@ pub fn Aliases.resolve(self, locale: Locale) -> Locale {
 // Renames a locale until no row changes it. Returns each name that it has had, and the name that
 // came round again if there's a loop.
 fn Aliases.follow(self, locale: Locale) -> (List<Locale>, Locale?) {
+  claim result.0.size > 0 and result.0[0] == locale and @is_renaming(result.0)
+  claim result.1 == @rename_once(result.0[result.0.size - 1])
+  claim if result.1 is some(name) { result.0.has(name) }
+
   var names = Set.of([locale]), current = locale
   while @rename_once(current) is some(next) {
+    invariant names.size > 0
+      and names.keys()[0] == locale
+      and names.keys()[names.size - 1] == current
+    invariant @is_renaming(names.keys())
+
     if not names.add(next) { return (names.into_list(), next) }
     current = next
   }
@@ -67,3 +81,12 @@ fn rename_part(part: Subtag?, in_key: Subtag?, replacement: Subtag?) -> Subtag? 
 }
 
 pub spec fn Aliases.holds(self, rows: [Row]) -> Bool { is_index_of(@rows, rows) }
+
+// Whether each name is followed by the one that a row changes it to.
+spec fn Aliases.is_renaming(self, names: [Locale]) -> Bool {
+  every at in 1..names.size { @rename_once(names[at - 1]) == names[at] }
+}
+
+spec fn Aliases.is_loop(self, names: [Locale]) -> Bool {
+  names.size >= 2 and names[0] == names[names.size - 1] and @is_renaming(names)
+}

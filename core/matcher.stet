@@ -2,6 +2,7 @@
 
 import ./chains { fallback_chain, follows_ancestors, runs_without_repeats }
 import ./distances { Distance }
+import ./parents { reads_alike }
 import ./profiles { Confidence, Profile, confidence, kinship }
 import ./reports { Catalogs, Source }
 import ./tables { Tables }
@@ -118,6 +119,10 @@ pub fn Matcher.choose(self, requested: [Locale]) -> Choice {
       and @distance(requested[reason.position], result.locale) == reason.distance
   } else {
     result.locale == @default_locale
+  }
+
+  claim if result.reason is some(reason) {
+    @is_confidence(result.confidence, requested[reason.position], result.locale)
   }
 
   claim @is_unbeaten(result.reason, requested)
@@ -273,14 +278,32 @@ pub spec fn Matcher.distance(self, wanted: Locale, offered: Locale) -> Distance?
   if distance > @options.max_distance { none } else { distance }
 }
 
-// Whether no request has a supported locale in reach that would cost less than the winner.
+// Whether a confidence is true of a request and a locale, and no higher one is.
+pub spec fn Matcher.is_confidence(
+  self,
+  given: Confidence,
+  request: Locale,
+  locale: Locale,
+) -> Bool {
+  (wanted, offered) = (@tables.fill_out(request), @tables.fill_out(locale))
+  match given {
+    :exact => request == locale
+    :equivalent => request != locale and wanted == offered
+    :high => wanted != offered and reads_alike(wanted, offered)
+    :low => not reads_alike(wanted, offered)
+    :no_match => false
+  }
+}
+
+// Whether no request has a supported locale in reach that would cost less than the winner, and no
+// earlier request has one that would cost the same.
 pub spec fn Matcher.is_unbeaten(self, winner: Reason?, requested: [Locale]) -> Bool {
   every position, wanted in requested {
     every offer in @offers {
       if @distance(wanted, offer.locale) is some(distance) {
         winner is some(reason)
-          and reason.position * @options.later_request + reason.distance
-            <= position * @options.later_request + distance
+          and (reason.position * @options.later_request + reason.distance, reason.position)
+            <= (position * @options.later_request + distance, position)
       }
     }
   }
@@ -290,6 +313,5 @@ pub spec fn Matcher.is_unbeaten(self, winner: Reason?, requested: [Locale]) -> B
 spec fn Matcher.answers(self, candidate: Candidate, wanted: Locale) -> Bool {
   @supports(candidate.locale)
     and @distance(wanted, candidate.locale) == candidate.reason.distance
-    and candidate.confidence != :no_match
-    and (candidate.confidence == :exact) == (candidate.locale == wanted)
+    and @is_confidence(candidate.confidence, wanted, candidate.locale)
 }
