@@ -74,3 +74,37 @@ test "whatever is read can be written and read back" (tag: Text) {
   locale = Locale.parse_lossy(tag) catch _ { return }
   expect Locale.parse("{locale}") == locale
 }
+
+type Letter = u8 where 'a' <= it <= 'z'
+type LanguageSize = Int where 2 <= it <= 8 and it != 4
+type AreaCode = Int where 0 <= it <= 999
+type Region = country([Letter; 2]) | area(AreaCode)
+
+// Random text is seldom a tag, so this builds one from its parts.
+test "any well-formed tag is read without losing a letter" (
+  letters: [Letter; 8],
+  size: LanguageSize,
+  script: [Letter; 4]?,
+  region: Region?,
+) {
+  var usual: Text = spelled(letters[..size])
+  if script is some(part) {
+    usual.add("-{spelled(part[..1]).upper_ascii()}{spelled(part[1..])}")
+  }
+
+  match region {
+    some(:country(part)) => usual.add("-{spelled(part).upper_ascii()}")
+    some(:area(code)) => usual.add("-{code.zero_pad(3)}")
+    none => {}
+  }
+
+  locale = Locale.parse(usual)
+  expect "{locale}" == usual
+  expect (locale.script is none, locale.region is none) == (script is none, region is none)
+  expect Locale.parse(usual.upper_ascii()) == locale
+  expect Locale.parse(usual.lower_ascii().replace("-", "_")) == locale
+  expect Locale.parse_lossy("{usual}-x-gb") == locale
+  expect Locale.parse("{usual}-x-gb") fails BadTag { .. }
+}
+
+fn spelled(letters: [Letter]) -> Text { letters.map(letter => "{Char(letter)}").join("") }
