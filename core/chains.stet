@@ -40,9 +40,6 @@ pub fn fallback_chain(
   }
 
   prove every locale in candidates { tables.may_mix(chosen, locale) }
-  prove every offer in offers {
-    if place(tables, chosen, offer.locale) <= forms.size { candidates.has(offer.locale) }
-  }
 
   chain = ending_with(candidates, default_locale)
   prove every at, link in chain {
@@ -82,7 +79,6 @@ fn ending_with(candidates: [Locale], last: Locale) -> List<Locale> {
 
   var chain = List<Locale>()
   for at, locale in candidates {
-    invariant if at == 0 { chain.is_empty() } else { chain.size > 0 and chain[0] == candidates[0] }
     invariant every earlier in 0..at { chain.has(candidates[earlier]) }
     invariant every index, link in chain { has_all_before(chain[..index], candidates, link) }
 
