@@ -20,6 +20,13 @@ pub fn Likely.fill(self, locale: Locale) -> Locale {
   claim locale.script is none or result.script == locale.script
   claim locale.region is none or result.region == locale.region
 
+  // No gap is left that a row for the result could fill.
+  claim result == undetermined or every key, guess in @rows {
+    if is_for(key, result) { adds_nothing(guess, result) }
+  }
+
+  claim (result == undetermined) == (locale == undetermined)
+
   if locale == undetermined { return locale }
 
   // A row may give only some of the parts, and those may lead to another row. Each adds at least
@@ -44,3 +51,15 @@ fn Likely.fill_once(self, locale: Locale) -> Locale {
 }
 
 pub spec fn Likely.holds(self, rows: [Row]) -> Bool { is_index_of(@rows, rows) }
+
+spec fn is_for(key: Locale, locale: Locale) -> Bool {
+  key.language == locale.language
+    and (key.script is none or key.script == locale.script)
+    and (key.region is none or key.region == locale.region)
+}
+
+spec fn adds_nothing(guess: Locale, locale: Locale) -> Bool {
+  (guess.language is none or locale.language is not none)
+    and (guess.script is none or locale.script is not none)
+    and (guess.region is none or locale.region is not none)
+}
