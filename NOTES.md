@@ -10,9 +10,11 @@
 ## Rules that must always hold
 1. If my first language is supported just as I wrote it, I get it.
 2. I get the nearest supported locale, and the default only when nothing is near enough.
-3. A fallback chain starts with my locale, ends with the default, and never repeats a locale.
-4. Before the final default, I never see another script unless the parent table allows it.
-5. A parent table with a loop is refused.
+3. A fallback chain starts with my locale, ends with the default, and never repeats a locale. Between
+   them it has my locale's supported fallbacks, nearest first, and nothing else.
+4. Before the final default, I never see another language or script unless the parent table allows
+   it.
+5. A parent table with a loop is refused. Tables with no bad tag, conflict or loop are accepted.
 6. Each message comes from the first locale in my chain that has it, and is reported as missing
    only if none has.
 
@@ -41,6 +43,6 @@
   it counts as a different script.
 - A row gives the whole distance, with nothing added for a region. If several apply, one that names
   the wanted region goes first, and then one that names the offered region.
-- Equal totals go to the earlier request. Within a request, ties go to the higher confidence, then a
-  region that the person also listed, the closest relative by parents, the person's own region, the
-  language's main region, and the first in the supported list.
+- Within a request, ties go to the higher confidence, then a region that the person also listed (the
+  earliest first), the closest relative by parents (the fewest steps up from the request, and then
+  down), the person's own region, the language's main region, and the first in the supported list.

@@ -71,18 +71,46 @@ rules.
 
 ## What's proved
 These hold for every call that returns.
+
+**Tables**
+- `Tables.new` refuses rows of parents that loop, even through an ordinary parent, and the check for
+  that always ends. A loop that it reports is one in the rows that you gave.
+- It refuses a bad tag, and two rows that disagree. Beyond those and a loop of parents, it only
+  refuses a real loop of aliases. That it finds each loop of aliases is only tested.
+- Accepted tables have all your rows and no others. Each locale's parent, and the distance between
+  any two, is the one that those rows and the rules above give.
+- Likely parts never overrule a part that's there. Except in `und` alone, they leave no gap that a
+  row for the result could fill.
+
+**Choices**
+- A matcher keeps the tables, supported locales, default and options that you gave it. It's refused
+  only if the default isn't supported.
 - If the first request is supported just as it's written, it's chosen, with the confidence `exact`.
-- The choice is supported, and no locale in reach of a request has a lower total. It's `no_match`
-  only if nothing is in reach. Working out each distance is only tested.
+- The choice is supported, no locale in reach of a request has a lower total, and equal totals go to
+  the earlier request. It's `no_match`, and the default, exactly when nothing is in reach.
+- The confidence is the highest that's true of the choice and the request that it answers.
+
+**Chains and reports**
 - A chain starts with the choice, ends with the default, has only supported locales, and repeats
   none.
-- Before the default, each locale in a chain is in the choice's script, or in one that a row of
-  parents leads to from the choice or its ancestors. Finding a locale's script is only tested.
-- In a table of parents that's accepted, no locale is its own ancestor, and a loop that's reported
-  is a real one. Reading the rows and putting them in one spelling is only tested.
+- Between those two it has only the choice's other spellings, its ancestors and their main regions,
+  nearest first. It skips none that's supported and nearer than the default.
+- Before the default, each locale in a chain has the choice's language and script, or those that a
+  row of parents leads to from the choice or its ancestors.
 - A message's supplier is the first locale in the chain that has it, and is none only if none has.
-  That's checked for catalogs of Text, and the code never reads a message.
+  That's checked for catalogs of Text in `report` and of Int in `supplier`, and the code never reads
+  a message.
 
-Also only tested: reading tags and headers, aliases, likely parts, ties, the confidences
-`equivalent`, `high` and `low`, and that a chain has all the supported ancestors in order. Choices
-and chains are compared with a plain model on generated tables.
+**Where the proofs stop.** They take a locale's meaning from the package itself. Reading a tag,
+applying the aliases and picking among rows of likely parts are only tested, so a slip there could
+give a locale the wrong script and leave the proofs true. Following aliases isn't proved to end,
+though it stops at the first repeat.
+
+## What's only tested
+Besides those: reading headers, ties within one request, the order of a locale's several spellings
+in a chain, and which spellings of the default come before it.
+
+model.tests is a plain model that shares no code with the package. On generated tables, which
+include `und` and aliases of any part, locales.tests compares the two: which tables are refused, how
+every tag is filled out, its ancestors, and each choice with its confidence, reason and chain, under
+generated `Options`. Tags and headers are tested on examples and on generated ones.
