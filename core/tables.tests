@@ -48,3 +48,16 @@ test "a bad tag in any table is refused" {
   expect Tables.new(parents: [("de-1996", "de")]) fails BadTag { tag: "de-1996" }
   expect Tables.new(distances: [("en", "*", 1)]) fails BadTag { tag: "*" }
 }
+
+// These rows are from CLDR 42.
+test "a row of likely parts for an old name gives way to the new name's own" {
+  tables = Tables.new(aliases: [("drh", "mn"), ("ji", "yi")], likely: [
+    ("drh", "drh-Mong-CN"),
+    ("ji", "ji-Hebr-UA"),
+    ("mn", "mn-Cyrl-MN"),
+    ("yi", "yi-Hebr-001"),
+  ])
+
+  expect tables.fill_out(tag(each("drh", "mn"))) == tag("mn-Cyrl-MN")
+  expect tables.fill_out(tag(each("ji", "yi"))) == tag("yi-Hebr-001")
+}
