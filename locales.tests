@@ -140,3 +140,31 @@ test "without rows of parents, a chain has one language and one script" (
     }
   }
 }
+
+// The tests below compare the package with itself, with and without an alias. They don't rest on
+// the model's reading of aliases, which could be as wrong as the code's.
+
+// Returns rows with no aliases, whose likely parts agree with their own keys.
+fn Rows.without_aliases(self) -> Rows {
+  likely = @likely.map(((key, guess)) => (key, key.filled_from(guess)))
+  Rows { ..self, aliases: [], likely }.without_bad_rows()
+}
+
+test "rows for a language's old name change nothing where its new name has rows" (
+  generated: Rows,
+  old_guesses: List<Tag>,
+) {
+  aliases: List<(Tag, Tag)> = [(Tag { language: Language.cc }, Tag { language: Language.aa })]
+  likely = generated.without_aliases().likely.filter(((key, _)) => key.language != Language.cc)
+  var with_old_rows = copy likely
+  for at, (key, _) in likely {
+    if key.language == Language.aa and old_guesses.get(at) is some(guess) {
+      old_key = Tag { ..key, language: Language.cc }
+      if not with_old_rows.any(row => row.0 == old_key) { with_old_rows.push((old_key, guess)) }
+    }
+  }
+
+  (plain, built) =
+    (Rows { aliases, likely }.tables(), Rows { aliases, likely: with_old_rows }.tables())
+  for locale in as_locales(all_tags()) { expect built.fill_out(locale) == plain.fill_out(locale) }
+}

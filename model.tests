@@ -38,7 +38,7 @@ fn Tag.without_parts_of(self, key: Tag) -> Tag {
   }
 }
 
-fn Tag.filled_from(self, other: Tag) -> Tag {
+pub fn Tag.filled_from(self, other: Tag) -> Tag {
   Tag {
     language: @language else other.language,
     script: @script else other.script,
