@@ -64,9 +64,10 @@ fn or_none<T: Plain>(parts: [T]) -> List<T?> { parts.map(part => some(part)) + [
 test "every tag is filled out, and has its ancestors, as in the model" (generated: Rows) {
   given = generated.without_bad_rows()
   built = given.tables()
+  plain = given.model()
   for tag in all_tags() {
-    expect built.fill_out(tag.locale()) == given.fill_out(tag).locale()
-    expect built.lineage(tag.locale()) == as_locales(given.lineage(tag))
+    expect built.fill_out(tag.locale()) == plain.fill_out(tag).locale()
+    expect built.lineage(tag.locale()) == as_locales(plain.lineage(tag))
   }
 }
 
@@ -81,7 +82,8 @@ fn expect_choices(given: Rows, offers: [Tag], default_tag: Tag, requests: [Tag],
     Options {}
   }
 
-  matches = given.matches(offers, requests, costs else Costs {})
+  plain = given.model()
+  matches = plain.matches(offers, requests, costs else Costs {})
   var supported = copy offers
   loop {
     chooser = Matcher.new(built, as_locales(supported), default_tag.locale(), settings)
@@ -92,7 +94,7 @@ fn expect_choices(given: Rows, offers: [Tag], default_tag: Tag, requests: [Tag],
     expect choice.confidence.name == (best?.fit.name else "no_match")
     expect choice.reason
       == best.map(found => Reason { position: found.position, distance: found.distance })
-    expect choice.chain == as_locales(given.chain(supported, winner, default_tag))
+    expect choice.chain == as_locales(plain.chain(supported, winner, default_tag))
     if winner == default_tag { return }
     supported.retain(tag => tag != winner)
   }

@@ -73,12 +73,27 @@ fn Rows.current_likely(self) -> List<(Tag, Tag)> {
   @likely.map(((key, guess)) => (@current(key), @current(guess)))
 }
 
-pub fn Rows.fill_out(self, written: Tag) -> Tag {
-  var tag = @current(written)
+// The tables once they've been read, with their rows under current names.
+pub type Model { rows: Rows }
+
+pub fn Rows.model(self) -> Model {
+  var model = Model { rows: Rows { aliases: @aliases, likely: @current_likely() } }
+  model.rows.parents = @parents.map(((child, parent)) => {
+    (model.with_script(child), if parent == und { und } else { model.with_script(parent) })
+  })
+
+  model.rows.distances = @distances.map(((from, to, distance)) => {
+    (model.with_script(from), model.with_script(to), distance)
+  })
+
+  model
+}
+
+pub fn Model.fill_out(self, written: Tag) -> Tag {
+  var tag = @rows.current(written)
   if tag == und { return und }
-  likely = @current_likely()
   loop {
-    (_, guess) = likely
+    (_, guess) = @rows.likely
         .filter(((key, _)) => key.language == tag.language and tag.fits(key))
         .filter(((_, guess)) => tag.filled_from(guess) != tag)
         .min_by(((key, _)) => key.vagueness())
@@ -88,18 +103,8 @@ pub fn Rows.fill_out(self, written: Tag) -> Tag {
 }
 
 // A tag under its current name, with its language and script filled in but not its region.
-fn Rows.with_script(self, tag: Tag) -> Tag {
-  Tag { ..@fill_out(tag), region: @current(tag).region }
-}
-
-fn Rows.current_parents(self) -> List<(Tag, Tag)> {
-  @parents.map(((child, parent)) => {
-    (@with_script(child), if parent == und { und } else { @with_script(parent) })
-  })
-}
-
-fn Rows.current_distances(self) -> List<(Tag, Tag, u8)> {
-  @distances.map(((from, to, distance)) => (@with_script(from), @with_script(to), distance))
+fn Model.with_script(self, tag: Tag) -> Tag {
+  Tag { ..@fill_out(tag), region: @rows.current(tag).region }
 }
 
 fn parent_in(rows: [(Tag, Tag)], child: Tag) -> Tag? {
@@ -109,10 +114,9 @@ fn parent_in(rows: [(Tag, Tag)], child: Tag) -> Tag? {
   }
 }
 
-pub fn Rows.lineage(self, tag: Tag) -> List<Tag> {
-  parents = @current_parents()
+pub fn Model.lineage(self, tag: Tag) -> List<Tag> {
   var lineage: List<Tag> = [@with_script(tag)]
-  while parent_in(parents, lineage[lineage.size - 1]) is some(parent) { lineage.push(parent) }
+  while parent_in(@rows.parents, lineage[lineage.size - 1]) is some(parent) { lineage.push(parent) }
   lineage
 }
 
@@ -120,11 +124,12 @@ pub type Fault = conflict(Text) | alias_loop | parent_loop
 
 // Returns every reason to refuse the rows.
 pub fn Rows.faults(self) -> List<Fault> {
-  parents = @current_parents()
-  distances = @current_distances().map(((from, to, distance)) => ((from, to), distance))
+  current = @model().rows
+  parents = current.parents
+  distances = current.distances.map(((from, to, distance)) => ((from, to), distance))
   var faults = List<Fault>()
   if disagree(@aliases) { faults.push(:conflict("aliases")) }
-  if disagree(@current_likely()) { faults.push(:conflict("likely")) }
+  if disagree(current.likely) { faults.push(:conflict("likely")) }
   if disagree(parents) { faults.push(:conflict("parents")) }
   if disagree(distances) { faults.push(:conflict("distances")) }
   if @aliases.any(((key, _)) => @renamed(@current(key)) is not none) { faults.push(:alias_loop) }
@@ -175,11 +180,10 @@ pub fn Rows.without_bad_rows(self) -> Rows { @sift().0 }
 // The three numbers of `Options`, with the defaults that README.md gives.
 pub data Costs { other_region: u8 = 4, later_request: u8 = 5, max_distance: u8 = 50 }
 
-fn Rows.distance(self, request: Tag, offer: Tag, other_region: u8) -> u8? {
+fn Model.distance(self, request: Tag, offer: Tag, other_region: u8) -> u8? {
   (wanted, offered) = (@fill_out(request), @fill_out(offer))
   if wanted == offered { return 0 }
-  applying =
-    @current_distances().filter(((from, to, _)) => covers(from, wanted) and covers(to, offered))
+  applying = @rows.distances.filter(((from, to, _)) => covers(from, wanted) and covers(to, offered))
   if applying.min_by(((from, to, _)) => (from.region is none, to.region is none)) is some(row) {
     return row.2
   }
@@ -195,7 +199,7 @@ fn covers(side: Tag, tag: Tag) -> Bool { side == tag or side == tag.without_regi
 // The confidences of a match, from the best to the worst.
 pub type Fit = exact | equivalent | high | low
 
-fn Rows.fit(self, request: Tag, offer: Tag) -> Fit {
+fn Model.fit(self, request: Tag, offer: Tag) -> Fit {
   (wanted, offered) = (@fill_out(request), @fill_out(offer))
   if request == offer {
     :exact
@@ -209,7 +213,7 @@ fn Rows.fit(self, request: Tag, offer: Tag) -> Fit {
 }
 
 // Returns the fewest steps up from the request, and then down to the offer.
-fn Rows.steps_between(self, request: Tag, offer: Tag) -> (Int, Int)? {
+fn Model.steps_between(self, request: Tag, offer: Tag) -> (Int, Int)? {
   (ups, downs) = (@lineage(request), @lineage(offer))
   ups.filter_map(tag => (try ups.find(tag), try downs.find(tag))).min()
 }
@@ -232,7 +236,7 @@ pub Rank is Ordered
 pub data Match { offer: Tag, position: Int, distance: u8, fit: Fit, rank: Rank }
 
 // Returns each pair of a request and a supported locale in its reach, the best first.
-pub fn Rows.matches(self, supported: [Tag], requests: [Tag], costs: Costs) -> List<Match> {
+pub fn Model.matches(self, supported: [Tag], requests: [Tag], costs: Costs) -> List<Match> {
   var matches = List<Match>()
   for offer in supported {
     offered = @fill_out(offer)
@@ -262,7 +266,7 @@ pub fn Rows.matches(self, supported: [Tag], requests: [Tag], costs: Costs) -> Li
   matches.sorted_by(found => found.rank)
 }
 
-pub fn Rows.chain(self, supported: [Tag], chosen: Tag, default_tag: Tag) -> List<Tag> {
+pub fn Model.chain(self, supported: [Tag], chosen: Tag, default_tag: Tag) -> List<Tag> {
   var found: List<Tag> = [chosen]
   for step in @lineage(chosen) {
     found += supported.filter(tag => @with_script(tag) == step)
