@@ -29,6 +29,8 @@
 - Aliases apply again and again, the most specific first. An alias replaces the parts that its key
   names, and otherwise only fills gaps. If rows only loop together, for a tag that's longer than any
   of their keys, the table is accepted and that tag keeps its last new name.
+- A row of likely parts for an old name counts for the new name, unless that has a row of its own.
+  In the other tables, two such rows that disagree are refused.
 - The likely parts never fill out `und` alone, since that guess would outrank a real request.
 - Rows of parents and distances are for a locale's likely script, so a row for zh doesn't cover
   zh-Hant.

@@ -70,7 +70,10 @@ fn Rows.current(self, tag: Tag) -> Tag {
 }
 
 fn Rows.current_likely(self) -> List<(Tag, Tag)> {
-  @likely.map(((key, guess)) => (@current(key), @current(guess)))
+  @likely.map(((key, guess)) => {
+    is_outranked = @likely.any(row => row.0 == @current(key))
+    (if is_outranked { key } else { @current(key) }, @current(guess))
+  })
 }
 
 // The tables once they've been read, with their rows under current names.

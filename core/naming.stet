@@ -23,13 +23,20 @@ pub fn Naming.new(alias_rows: [Row], likely_rows: [Row]) -> Naming fails TableEr
   Naming { aliases, likely: Likely.new(current_rows) }
 }
 
+// A row for an old name counts for the new name, unless that has a row of its own.
 fn renamed(aliases: Aliases, rows: [Row]) -> List<Row> {
   claim result.size == rows.size
   claim every at, row in rows {
-    result[at] == (aliases.resolve(row.0), aliases.resolve(row.1))
+    name = aliases.resolve(row.0)
+    has_own_row = any other in rows { other.0 == name }
+    result[at] == (if has_own_row { row.0 } else { name }, aliases.resolve(row.1))
   }
 
-  rows.map(((key, guess)) => (aliases.resolve(key), aliases.resolve(guess)))
+  keys = Set.of(rows.map(row => row.0))
+  rows.map(((key, guess)) => {
+    name = aliases.resolve(key)
+    (if keys.has(name) { key } else { name }, aliases.resolve(guess))
+  })
 }
 
 // Returns the locale under its current name, with every part that can be guessed.

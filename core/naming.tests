@@ -13,4 +13,7 @@ test "a row of likely parts may use old names" {
   expect naming.fill_out(tag("de")) == tag("de-Latn-DE")
 }
 
-expect Naming.new(row_list("iw>he"), row_list("iw>iw-Latn he>he-Hebr")) fails :conflict(_)
+test "rows that disagree are refused if neither outranks the other" {
+  likely = each("iw>iw-Latn heb>heb-Hebr", "iw>iw-Latn iw>iw-Hebr he>he-Hebr")
+  expect Naming.new(row_list("iw>he heb>he"), row_list(likely)) fails :conflict(_)
+}
