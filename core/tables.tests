@@ -61,3 +61,16 @@ test "a row of likely parts for an old name gives way to the new name's own" {
   expect tables.fill_out(tag(each("drh", "mn"))) == tag("mn-Cyrl-MN")
   expect tables.fill_out(tag(each("ji", "yi"))) == tag("yi-Hebr-001")
 }
+
+test "an alias that adds a region doesn't take a language's rows from its other regions" {
+  tables = Tables.new(
+    aliases: [("zh", "zh-CN"), ("es", "es-ES"), ("no", "nb"), ("nb", "nb-NO")],
+    likely: [("zh", "zh-Hans-CN")],
+    parents: [("no", "da")],
+    distances: [("ca", "es", 20)],
+  )
+
+  expect tables.fill_out(tag("zh-SG")) == tag("zh-Hans-SG")
+  expect tables.lineage(tag("nb-SJ")) == tag_list("nb-SJ nb da")
+  expect tables.distances.between(tag("ca"), tag("es-419"), other_region: 4) == 20
+}
