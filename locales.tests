@@ -170,3 +170,28 @@ test "rows for a language's old name change nothing where its new name has rows"
     (Rows { aliases, likely }.tables(), Rows { aliases, likely: with_old_rows }.tables())
   for locale in as_locales(all_tags()) { expect built.fill_out(locale) == plain.fill_out(locale) }
 }
+
+test "an alias that gives a language a region changes nothing for locales that name their own" (
+  generated: Rows,
+  language: Language,
+  region: Region,
+) {
+  given = generated.without_aliases()
+  (bare, regional) = (Tag { language }, Tag { language, region })
+  plain = given.tables()
+
+  // An alias from zh to zh-TW does change what rows for zh are about.
+  if plain.fill_out(bare.locale()).script != plain.fill_out(regional.locale()).script { return }
+
+  built = Rows { ..given, aliases: [(bare, regional)] }.tables()
+  named = as_locales(all_tags().filter(tag => tag.region is not none))
+  for locale in named {
+    expect built.fill_out(locale) == plain.fill_out(locale)
+    expect built.lineage(locale) == plain.lineage(locale)
+  }
+
+  for offer in named {
+    (before, after) = (Matcher.new(plain, [offer], offer), Matcher.new(built, [offer], offer))
+    for request in named { expect after.choose([request]) == before.choose([request]) }
+  }
+}
