@@ -31,6 +31,8 @@
   of their keys, the table is accepted and that tag keeps its last new name.
 - A row of likely parts for an old name counts for the new name, unless that has a row of its own.
   In the other tables, two such rows that disagree are refused.
+- An alias that only adds a region, such as `("es", "es-ES")`, doesn't narrow the rows for es. They
+  still cover es-MX, and es is still es-ES's parent.
 - The likely parts never fill out `und` alone, since that guess would outrank a real request.
 - Rows of parents and distances are for a locale's likely script, so a row for zh doesn't cover
   zh-Hant.

@@ -62,18 +62,19 @@ fn Rows.renamed(self, tag: Tag) -> Tag? {
     .first_where(name => name != tag)
 }
 
-// Returns a tag's last new name. It can only be renamed again if the aliases loop.
-fn Rows.current(self, tag: Tag) -> Tag {
+// Returns a tag and its new names. The last can only be renamed again if the aliases loop.
+fn Rows.names(self, tag: Tag) -> List<Tag> {
   var names: List<Tag> = [tag]
   while @renamed(names[names.size - 1]) is some(name) and not names.has(name) { names.push(name) }
-  names[names.size - 1]
+  names
 }
 
+fn Rows.current(self, tag: Tag) -> Tag { @names(tag).last() else tag }
+
 fn Rows.current_likely(self) -> List<(Tag, Tag)> {
-  @likely.map(((key, guess)) => {
-    is_outranked = @likely.any(row => row.0 == @current(key))
-    (if is_outranked { key } else { @current(key) }, @current(guess))
-  })
+  own = @likely.map(((key, guess)) => (key, @current(guess)))
+  inherited = own.flat_map(((key, guess)) => @names(key).map(name => (name, guess)))
+  own + inherited.filter(((name, _)) => not own.any(row => row.0 == name))
 }
 
 // The tables once they've been read, with their rows under current names.
@@ -82,12 +83,11 @@ pub type Model { rows: Rows }
 pub fn Rows.model(self) -> Model {
   var model = Model { rows: Rows { aliases: @aliases, likely: @current_likely() } }
   model.rows.parents = @parents.map(((child, parent)) => {
-    (model.with_script(child), if parent == und { und } else { model.with_script(parent) })
+    (model.side(child), if parent == und { und } else { model.side(parent) })
   })
 
-  model.rows.distances = @distances.map(((from, to, distance)) => {
-    (model.with_script(from), model.with_script(to), distance)
-  })
+  model.rows.distances =
+    @distances.map(((from, to, distance)) => { (model.side(from), model.side(to), distance) })
 
   model
 }
@@ -108,6 +108,14 @@ pub fn Model.fill_out(self, written: Tag) -> Tag {
 // A tag under its current name, with its language and script filled in but not its region.
 fn Model.with_script(self, tag: Tag) -> Tag {
   Tag { ..@fill_out(tag), region: @rows.current(tag).region }
+}
+
+// A side of a row has no region if it had none under some name in its final language and script.
+fn Model.side(self, written: Tag) -> Tag {
+  tag = @with_script(written)
+  is_general = @rows.names(written)
+    .any(name => name.language == tag.language and tag.without_region().fits(name))
+  if is_general { tag.without_region() } else { tag }
 }
 
 fn parent_in(rows: [(Tag, Tag)], child: Tag) -> Tag? {

@@ -29,9 +29,11 @@ pub fn Aliases.new(rows: [Row]) -> Aliases fails TableError {
 // Returns the locale's current name. `new` refuses any loop that a row's own key leads to. Rows
 // could still combine to loop for some longer tag, which then keeps its last new name.
 pub fn Aliases.resolve(self, locale: Locale) -> Locale {
-  (names, _) = @follow(locale)
-  names.last() else panic("the locale is its own first name")
+  @names(locale).last() else panic("the locale is its own first name")
 }
+
+// Returns the locale, and then each name that it's given on the way to its current one.
+pub fn Aliases.names(self, locale: Locale) -> List<Locale> { @follow(locale).0 }
 
 // Renames a locale until no row changes it. Returns each name that it has had, and the name that
 // came round again if there's a loop.

@@ -23,20 +23,36 @@ pub fn Naming.new(alias_rows: [Row], likely_rows: [Row]) -> Naming fails TableEr
   Naming { aliases, likely: Likely.new(current_rows) }
 }
 
-// A row for an old name counts for the new name, unless that has a row of its own.
+// A row of likely parts stays under its own key, since an alias from en to en-US leaves en-GB in
+// need of the row for en. It also counts for the key's new names, unless they have their own rows.
 fn renamed(aliases: Aliases, rows: [Row]) -> List<Row> {
-  claim result.size == rows.size
-  claim every at, row in rows {
-    name = aliases.resolve(row.0)
-    has_own_row = any other in rows { other.0 == name }
-    result[at] == (if has_own_row { row.0 } else { name }, aliases.resolve(row.1))
+  claim every row in rows {
+    every name in aliases.names(row.0) {
+      if name == row.0 or not has_key(rows, name) { result.has((name, aliases.resolve(row.1))) }
+    }
+  }
+
+  claim every (name, guess) in result {
+    any row in rows {
+      aliases.names(row.0).has(name)
+        and (name == row.0 or not has_key(rows, name))
+        and guess == aliases.resolve(row.1)
+    }
   }
 
   keys = Set.of(rows.map(row => row.0))
-  rows.map(((key, guess)) => {
-    name = aliases.resolve(key)
-    (if keys.has(name) { key } else { name }, aliases.resolve(guess))
-  })
+  var current_rows = List<Row>()
+  for (key, guess) in rows {
+    for name in aliases.names(key) {
+      if name == key or not keys.has(name) { current_rows.push((name, aliases.resolve(guess))) }
+    }
+  }
+
+  current_rows
+}
+
+spec fn has_key(rows: [Row], key: Locale) -> Bool {
+  any row in rows { row.0 == key }
 }
 
 // Returns the locale under its current name, with every part that can be guessed.
@@ -48,4 +64,12 @@ pub fn Naming.fill_out(self, locale: Locale) -> Locale { @likely.fill(@aliases.r
 pub fn Naming.canonical(self, locale: Locale) -> Locale {
   current = @aliases.resolve(locale)
   Locale { ..@likely.fill(current), region: current.region }
+}
+
+// Returns the canonical form of one side of a row of parents or distances. A region that an alias
+// only added is left out, so with an alias from es to es-ES, a row for es still covers es-MX.
+pub fn Naming.row_side(self, side: Locale) -> Locale {
+  exact = @canonical(side)
+  general = Locale { ..exact, region: none }
+  if @aliases.names(side).any(name => general.patterns().has(name)) { general } else { exact }
 }

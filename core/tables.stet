@@ -107,18 +107,15 @@ fn read_parents(naming: Naming, rows: [(Text, Text)]) -> List<Row> fails BadTag 
   claim if succeeds {
     result.size == rows.size and every at, row in rows {
       (child, parent) = (Locale.parse(row.0), Locale.parse(row.1))
-      result[at].0 == naming.canonical(child)
+      result[at].0 == naming.row_side(child)
         and result[at].1
-          == if parent == undetermined { undetermined } else { naming.canonical(parent) }
+          == if parent == undetermined { undetermined } else { naming.row_side(parent) }
     }
   }
 
   parse_rows(rows).map(((child, parent)) => {
     // Root isn't a language, so an alias for "und" mustn't turn it into one.
-    (
-      naming.canonical(child),
-      if parent == undetermined { parent } else { naming.canonical(parent) },
-    )
+    (naming.row_side(child), if parent == undetermined { parent } else { naming.row_side(parent) })
   })
 }
 
@@ -128,12 +125,12 @@ fn read_distances(naming: Naming, rows: [(Text, Text, Distance)]) -> List<Distan
   claim if succeeds {
     result.size == rows.size and every at, row in rows {
       result[at]
-        == (naming.canonical(Locale.parse(row.0)), naming.canonical(Locale.parse(row.1)), row.2)
+        == (naming.row_side(Locale.parse(row.0)), naming.row_side(Locale.parse(row.1)), row.2)
     }
   }
 
   rows.map(((wanted, offered, distance)) => {
-    (naming.canonical(Locale.parse(wanted)), naming.canonical(Locale.parse(offered)), distance)
+    (naming.row_side(Locale.parse(wanted)), naming.row_side(Locale.parse(offered)), distance)
   })
 }
 

@@ -62,6 +62,17 @@ test "a row of likely parts for an old name gives way to the new name's own" {
   expect tables.fill_out(tag(each("ji", "yi"))) == tag("yi-Hebr-001")
 }
 
+test "a row for an old name of one region doesn't spread to the others" {
+  tables = Tables.new(aliases: [("prs", "fa-AF"), ("zh-Hant", "zh-TW")], parents: [
+    ("prs", "ps"),
+    ("zh-Hant", "yue"),
+  ])
+
+  expect tables.lineage(tag("fa-AF")) == tag_list("fa-AF ps")
+  expect tables.lineage(tag("fa-IR")) == tag_list("fa-IR fa")
+  expect tables.lineage(tag("zh-CN")) == tag_list("zh-CN zh")
+}
+
 test "an alias that adds a region doesn't take a language's rows from its other regions" {
   tables = Tables.new(
     aliases: [("zh", "zh-CN"), ("es", "es-ES"), ("no", "nb"), ("nb", "nb-NO")],
