@@ -52,3 +52,21 @@ test "nothing is repeated, and the default comes last" {
 
 // Two spellings have a catalog each, so both are worth a look.
 expect chain("he iw en", "iw") == "iw he en"
+
+// Many applications name their Chinese catalogs zh-TW and zh-CN.
+test "aliases that name a script by its region don't mix the scripts" {
+  tables = Tables.new(aliases: [("zh-Hant", "zh-TW"), ("zh-Hans", "zh-CN")], likely: [
+    ("zh", "zh-Hans-CN"),
+    ("zh-TW", "zh-Hant-TW"),
+  ])
+
+  offers =
+    tag_list("zh-CN zh-TW zh-Hans-HK zh-Hant-HK en").map(locale => Profile.new(tables, locale))
+  (chosen, expected) = each(
+    ("zh-TW", "zh-TW en"),
+    ("zh-Hant-HK", "zh-Hant-HK zh-TW en"),
+    ("zh-Hans-HK", "zh-Hans-HK zh-CN en"),
+  )
+
+  expect fallback_chain(tables, offers, tag(chosen), tag("en")) == tag_list(expected)
+}
