@@ -195,3 +195,22 @@ test "an alias that gives a language a region changes nothing for locales that n
     for request in named { expect after.choose([request]) == before.choose([request]) }
   }
 }
+
+// Such an alias, like one from zh-Hant to zh-TW, says nothing that the likely parts didn't.
+test "an alias to another spelling with no script changes no locale's script" (
+  generated: Rows,
+  language: Language,
+) {
+  given = Rows { likely: generated.likely }.without_aliases()
+  plain = given.tables()
+  spellings = all_tags().filter(tag => tag.language == language)
+  for old_name in spellings {
+    for new_name in spellings.filter(tag => tag.script is none) {
+      if plain.fill_out(old_name.locale()) != plain.fill_out(new_name.locale()) { continue }
+      built = Rows { ..given, aliases: [(old_name, new_name)] }.tables()
+      for locale in as_locales(all_tags()) {
+        expect built.fill_out(locale).script == plain.fill_out(locale).script
+      }
+    }
+  }
+}
