@@ -29,10 +29,14 @@
 - Aliases apply again and again, the most specific first. An alias replaces the parts that its key
   names, and otherwise only fills gaps. If rows only loop together, for a tag that's longer than any
   of their keys, the table is accepted and that tag keeps its last new name.
-- A row of likely parts for an old name counts for the new name, unless that has a row of its own.
-  In the other tables, two such rows that disagree are refused.
+- A row of likely parts for an old name counts for the new name, unless that has a row of its own
+  or the old name has all three parts. In the other tables, rows for an old name and a new one are
+  refused if they disagree.
 - An alias that only adds a region, such as `("es", "es-ES")`, doesn't narrow the rows for es. They
   still cover es-MX, and es is still es-ES's parent.
+- An alias may rename the script or region that a likely row guesses, but never removes it. Nor
+  does it take a script from a tag if the likely parts say that its new name is in that script. So
+  with `("zh-Hant", "zh-TW")` and a likely row for zh-TW, zh-Hant-US stays Traditional.
 - The likely parts never fill out `und` alone, since that guess would outrank a real request.
 - Rows of parents and distances are for a locale's likely script, so a row for zh doesn't cover
   zh-Hant.

@@ -72,8 +72,14 @@ fn Rows.names(self, tag: Tag) -> List<Tag> {
 fn Rows.current(self, tag: Tag) -> Tag { @names(tag).last() else tag }
 
 fn Rows.current_likely(self) -> List<(Tag, Tag)> {
-  own = @likely.map(((key, guess)) => (key, @current(guess)))
-  inherited = own.flat_map(((key, guess)) => @names(key).map(name => (name, guess)))
+  own = @likely.map(((key, guess)) => {
+    kept = Tag { script: guess.script, region: guess.without_parts_of(key).region }
+    (key, @current(guess).filled_from(kept))
+  })
+
+  inherited = own
+    .filter(((key, _)) => key.vagueness() != (false, false, false))
+    .flat_map(((key, guess)) => @names(key).map(name => (name, guess)))
   own + inherited.filter(((name, _)) => not own.any(row => row.0 == name))
 }
 
@@ -92,8 +98,17 @@ pub fn Rows.model(self) -> Model {
   model
 }
 
+// A tag keeps a script that the aliases drop, if the new name of its language and script implies
+// it.
 pub fn Model.fill_out(self, written: Tag) -> Tag {
-  var tag = @rows.current(written)
+  short = @rows.current(written.without_region())
+  is_implied = short.script is none and @guess_parts(short).script == written.script
+  kept = if is_implied { Tag { script: written.script } } else { und }
+  @guess_parts(@rows.current(written).filled_from(kept))
+}
+
+fn Model.guess_parts(self, start: Tag) -> Tag {
+  var tag = start
   if tag == und { return und }
   loop {
     (_, guess) = @rows.likely

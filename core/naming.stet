@@ -27,42 +27,76 @@ pub fn Naming.new(alias_rows: [Row], likely_rows: [Row]) -> Naming fails TableEr
 // need of the row for en. It also counts for the key's new names, unless they have their own rows.
 fn renamed(aliases: Aliases, rows: [Row]) -> List<Row> {
   claim every row in rows {
-    every name in aliases.names(row.0) {
-      if name == row.0 or not has_key(rows, name) { result.has((name, aliases.resolve(row.1))) }
+    every name in key_names(aliases, row.0) {
+      if name == row.0 or not has_key(rows, name) {
+        result.has((name, renamed_guess(aliases, row)))
+      }
     }
   }
 
   claim every (name, guess) in result {
     any row in rows {
-      aliases.names(row.0).has(name)
+      key_names(aliases, row.0).has(name)
         and (name == row.0 or not has_key(rows, name))
-        and guess == aliases.resolve(row.1)
+        and guess == renamed_guess(aliases, row)
     }
   }
 
   keys = Set.of(rows.map(row => row.0))
   var current_rows = List<Row>()
-  for (key, guess) in rows {
-    for name in aliases.names(key) {
-      if name == key or not keys.has(name) { current_rows.push((name, aliases.resolve(guess))) }
+  for row in rows {
+    guess = renamed_guess(aliases, row)
+    for name in key_names(aliases, row.0) {
+      if name == row.0 or not keys.has(name) { current_rows.push((name, guess)) }
     }
   }
 
   current_rows
 }
 
+// A key with every part leaves nothing to guess, so its row says nothing about a shorter new name.
+fn key_names(aliases: Aliases, key: Locale) -> List<Locale> {
+  is_whole = key.language is not none and key.script is not none and key.region is not none
+  if is_whole { [key] } else { aliases.names(key) }
+}
+
+// An alias may rename the parts that a row guesses, but can't take them away. One from zh-Hant to
+// zh-TW would otherwise erase the very row that says zh-TW is in Hant.
+fn renamed_guess(aliases: Aliases, row: Row) -> Locale {
+  claim row.1.script is none or result.script is not none
+  claim row.1.region is none or row.0.region is not none or result.region is not none
+
+  (key, guess) = row
+  name = aliases.resolve(guess)
+
+  // A region that's also in the key isn't a guess.
+  guessed_region = if key.region is none { guess.region } else { none }
+  Locale { ..name, script: name.script else guess.script, region: name.region else guessed_region }
+}
+
 spec fn has_key(rows: [Row], key: Locale) -> Bool {
   any row in rows { row.0 == key }
 }
 
+// Applies the aliases. One that only respells a script as a region, as from zh-Hant to zh-TW,
+// leaves the script in place, or zh-Hant-US would become zh-US and be taken for Simplified.
+fn Naming.current(self, locale: Locale) -> Locale {
+  name = @aliases.resolve(locale)
+  if locale.script is none or name.script is not none { return name }
+
+  respelled = @aliases.resolve(Locale { ..locale, region: none })
+  is_implied = respelled.script is none and @likely.fill(respelled).script == locale.script
+  if is_implied { Locale { ..name, script: locale.script } } else { name }
+}
+
 // Returns the locale under its current name, with every part that can be guessed.
-pub fn Naming.fill_out(self, locale: Locale) -> Locale { @likely.fill(@aliases.resolve(locale)) }
+pub fn Naming.fill_out(self, locale: Locale) -> Locale { @likely.fill(@current(locale)) }
 
 // Returns the spelling by which parents and distances know a locale. Its script is written out, so
 // zh-TW and zh-Hant-TW are one locale. Its region isn't guessed, so en stays more general than
 // en-US.
 pub fn Naming.canonical(self, locale: Locale) -> Locale {
-  current = @aliases.resolve(locale)
+  current = @current(locale)
   Locale { ..@likely.fill(current), region: current.region }
 }
 
