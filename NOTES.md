@@ -6,6 +6,21 @@
   allowed.
 - Should a chain go on past the default? Today it doesn't, since the spec calls the default final.
   With a default of en-US, an en catalog is never used for someone who was given en-US.
+- Should an alias that adds a script give way to the likely parts? Today it doesn't. With
+  `("zh", "zh-Hans")`, zh-TW is Simplified whatever its likely row says, and falls back to zh-Hans.
+  Giving way would mend that, but could overrule an alias that was meant.
+- Should an alias ever drop a script that no likely row knows of? Today it does, as
+  `("und-Zzzz", "und")` needs. So with `("zh-Hant", "zh-TW")`, `("zh-Hans", "zh-CN")` and no likely
+  rows, zh-Hant-HK and zh-Hans-HK are one locale, and share a chain.
+- Should aliases that only loop together be refused? Today they aren't. With `("sr-BA", "bs-BA")`
+  and `("bs-Cyrl", "sr-Cyrl")`, sr-Cyrl-BA and bs-Cyrl-BA swap names, so a request for sr-Cyrl
+  misses a supported sr-Cyrl-BA. Finding these means trying combinations of rows.
+- Should a row cover every script of a language that has no likely row? Today it only covers tags
+  with no script, so with README.md's example, ca-ES gets es and ca-Latn-ES gets the default.
+- Should a header's weight of 0 rule a locale out? Today it doesn't, so "fr-CA, fr;q=0" gets fr.
+  `choose` would have to take the refused locales too.
+- Should the `_lossy` calls read zh-yue as yue, as BCP 47 does? Today they read it as zh, which is
+  then an `exact` match even if yue is supported.
 
 ## Rules that must always hold
 1. If my first language is supported just as I wrote it, I get it.
@@ -21,8 +36,7 @@
 ## Other rules
 - Tags ignore case, and may use `_` for `-`. `Locale.parse` refuses variants and extensions, as in
   de-CH-1996, and the `_lossy` calls drop them.
-- A header's `*`, its entries with a weight of 0 and its unreadable entries are skipped. A weight of
-  0 doesn't keep a locale out of the choice or the chain.
+- A header's `*`, its entries with a weight of 0 and its unreadable entries are skipped.
 - The default has to be one of the supported locales.
 - Two spellings of one locale, such as he and iw, may both be supported. Each has its own catalog,
   so a chain may have both.

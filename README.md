@@ -47,8 +47,11 @@ and try `tmp/demo "zh-HK, en;q=0.5"`.
 | `distances` | `("nb", "da", 8)` | How far the second is for someone who wants the first, and not the other way. A side with no region covers every region. |
 
 Give `likely` rows for each language that's written in several scripts, since that's the only way
-to know that zh-TW and zh differ. `Tables.new` refuses a bad tag, two rows that disagree, and a loop
-of parents or aliases.
+to know that zh-TW and zh differ. Don't use an alias for that: `("zh", "zh-Hans")` applies first,
+and to every region, so it makes zh-TW Simplified too.
+
+`Tables.new` refuses a bad tag, two rows that disagree, a loop of parents, and an alias whose old
+name leads into a loop.
 
 ## How it chooses
 Requests and supported locales are filled out by the aliases and likely parts. Two that come out the
@@ -58,9 +61,9 @@ script is at 4 and the rest are out of reach. So is anything beyond 50. A reques
 
 | Confidence | The chosen locale is |
 |-|-|
-| `exact` | one that was requested, just as it was written |
-| `equivalent` | the same as a request, once both are filled out |
-| `high` | in a request's language and script |
+| `exact` | the request that it answers, just as that was written |
+| `equivalent` | the same as that request, once both are filled out |
+| `high` | in that request's language and script |
 | `low` | in another language or script that a row allows, or only one of the scripts is known |
 | `no_match` | the default, since nothing was in reach |
 
@@ -76,9 +79,11 @@ These hold for every call that returns.
 - `Tables.new` refuses rows of parents that loop, even through an ordinary parent, and the check for
   that always ends. A loop that it reports is one in the rows that you gave.
 - It refuses a bad tag, and two rows that disagree. Beyond those and a loop of parents, it only
-  refuses a real loop of aliases. That it finds each loop of aliases is only tested.
-- Accepted tables have all your rows and no others. Each locale's parent, and the distance between
-  any two, is the one that those rows and the rules above give.
+  refuses a real loop of aliases. It doesn't find every such loop (see NOTES.md).
+- Accepted tables have all your rows, and no others except copies of likely rows under their new
+  names. A likely row that gives a script still gives one, whatever the aliases say.
+- Each locale's parent, and the distance between any two, is the one that your rows and the rules
+  above give.
 - Likely parts never overrule a part that's there. Except in `und` alone, they leave no gap that a
   row for the result could fill.
 
@@ -98,13 +103,12 @@ These hold for every call that returns.
 - Before the default, each locale in a chain has the choice's language and script, or those that a
   row of parents leads to from the choice or its ancestors.
 - A message's supplier is the first locale in the chain that has it, and is none only if none has.
-  That's checked for catalogs of Text in `report` and of Int in `supplier`, and the code never reads
-  a message.
+  The proof is for messages of type Int, but the code never reads a message.
 
 **Where the proofs stop.** They take a locale's meaning from the package itself. Reading a tag,
-applying the aliases and picking among rows of likely parts are only tested, so a slip there could
-give a locale the wrong script and leave the proofs true. Following aliases isn't proved to end,
-though it stops at the first repeat.
+applying the aliases to tags and rows, and picking among rows of likely parts are only tested. So a
+slip there could give a locale the wrong script, or a row the wrong reach, and leave the proofs
+true. Following aliases isn't proved to end, though it stops at the first repeat.
 
 ## What's only tested
 Besides those: reading headers, ties within one request, the order of a locale's several spellings
@@ -113,4 +117,6 @@ in a chain, and which spellings of the default come before it.
 model.tests is a plain model that shares no code with the package. On generated tables, which
 include `und` and aliases of any part, locales.tests compares the two: which tables are refused, how
 every tag is filled out, its ancestors, and each choice with its confidence, reason and chain, under
-generated `Options`. Tags and headers are tested on examples and on generated ones.
+generated `Options`. It also compares tables with and without an alias, to check that adding a region
+leaves the other regions alone, and that respelling a script as a region changes no script. Tags and
+headers are tested on examples and on generated ones.

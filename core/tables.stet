@@ -13,7 +13,8 @@ pub type Tables {
   internal readonly distances: Distances,
 }
 
-// Any table may be left out. In a row's first tag, "und" stands for a language that isn't named.
+// Any table may be left out. In an alias, "und" with a script or region stands for any language. In
+// the other tables it only stands for a tag that names no language.
 // - aliases: an old name and its replacement, as in ("iw", "he") or ("und-DD", "und-DE").
 // - likely: a locale and its likely parts, as in ("zh-TW", "zh-Hant-TW").
 // - parents: a child and its parent, as in ("es-MX", "es-419"), or "root" if it has none.
