@@ -117,6 +117,6 @@ in a chain, and which spellings of the default come before it.
 model.tests is a plain model that shares no code with the package. On generated tables, which
 include `und` and aliases of any part, locales.tests compares the two: which tables are refused, how
 every tag is filled out, its ancestors, and each choice with its confidence, reason and chain, under
-generated `Options`. It also compares tables with and without an alias, to check that adding a region
-leaves the other regions alone, and that respelling a script as a region changes no script. Tags and
-headers are tested on examples and on generated ones.
+generated `Options`. It also compares tables with and without an alias, to check that adding a
+region leaves the other regions alone, and that respelling a script as a region changes no script.
+Tags and headers are tested on examples and on generated ones.

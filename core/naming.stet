@@ -26,19 +26,17 @@ pub fn Naming.new(alias_rows: [Row], likely_rows: [Row]) -> Naming fails TableEr
 // A row of likely parts stays under its own key, since an alias from en to en-US leaves en-GB in
 // need of the row for en. It also counts for the key's new names, unless they have their own rows.
 fn renamed(aliases: Aliases, rows: [Row]) -> List<Row> {
+  claim every row in rows { result.has((row.0, renamed_guess(aliases, row))) }
   claim every row in rows {
-    every name in key_names(aliases, row.0) {
-      if name == row.0 or not has_key(rows, name) {
-        result.has((name, renamed_guess(aliases, row)))
-      }
+    every name in new_names(aliases, row.0) {
+      has_key(rows, name) or result.has((name, renamed_guess(aliases, row)))
     }
   }
 
   claim every (name, guess) in result {
     any row in rows {
-      key_names(aliases, row.0).has(name)
-        and (name == row.0 or not has_key(rows, name))
-        and guess == renamed_guess(aliases, row)
+      guess == renamed_guess(aliases, row)
+        and (name == row.0 or (new_names(aliases, row.0).has(name) and not has_key(rows, name)))
     }
   }
 
@@ -46,8 +44,9 @@ fn renamed(aliases: Aliases, rows: [Row]) -> List<Row> {
   var current_rows = List<Row>()
   for row in rows {
     guess = renamed_guess(aliases, row)
-    for name in key_names(aliases, row.0) {
-      if name == row.0 or not keys.has(name) { current_rows.push((name, guess)) }
+    current_rows.push((row.0, guess))
+    for name in new_names(aliases, row.0) {
+      if not keys.has(name) { current_rows.push((name, guess)) }
     }
   }
 
@@ -55,9 +54,9 @@ fn renamed(aliases: Aliases, rows: [Row]) -> List<Row> {
 }
 
 // A key with every part leaves nothing to guess, so its row says nothing about a shorter new name.
-fn key_names(aliases: Aliases, key: Locale) -> List<Locale> {
+fn new_names(aliases: Aliases, key: Locale) -> List<Locale> {
   is_whole = key.language is not none and key.script is not none and key.region is not none
-  if is_whole { [key] } else { aliases.names(key) }
+  if is_whole { [] } else { aliases.names(key).filter(name => name != key) }
 }
 
 // An alias may rename the parts that a row guesses, but can't take them away. One from zh-Hant to
