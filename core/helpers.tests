@@ -17,6 +17,15 @@ pub fn row_list(text: Str) -> List<Row> {
   })
 }
 
+// Makes tables from aliases and likely parts that are written as for `row_list`.
+pub fn naming_tables(aliases: Str, likely: Str) -> Tables {
+  Tables.new(aliases: as_text(row_list(aliases)), likely: as_text(row_list(likely))) catch e {
+    panic("{e}")
+  }
+}
+
+fn as_text(rows: [Row]) -> List<(Text, Text)> { rows.map(((key, value)) => ("{key}", "{value}")) }
+
 // A few rows in the style of Unicode's CLDR.
 pub fn sample_tables() -> Tables {
   Tables.new(

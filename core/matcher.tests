@@ -1,4 +1,4 @@
-import ./helpers { sample_tables, tag, tag_list }
+import ./helpers { naming_tables, sample_tables, tag, tag_list }
 
 // The last supported locale is the default.
 fn choice(supported: Str, requested: Str, options: Options = Options {}) -> Choice {
@@ -103,4 +103,28 @@ test "a choice reports on its own chain, for any type of message" {
   answer = choice("fr en", "fr")
   expect answer.supplier("hello", catalogs) == tag("en")
   expect answer.report(["bye"], catalogs) == [Source { id: "bye", supplier: none }]
+}
+
+const chinese_rows = "zh>zh-Hans-CN zh-TW>zh-Hant-TW zh-HK>zh-Hant-HK zh-Hant>zh-Hant-TW"
+
+// Returns the confidence, and the chain, which begins with the choice. The default is en.
+fn outcome(tables: Tables, supported: Str, request: Str) -> Text {
+  answer = Matcher.new(tables, tag_list(supported), tag("en")).choose([tag(request)])
+  "{answer.confidence.name} {answer.chain}"
+}
+
+test "an alias from zh to zh-Hans leaves Traditional regions their script" {
+  tables = naming_tables("zh>zh-Hans", "zh-TW>zh-Hant-TW")
+  expect outcome(tables, "en zh-Hans zh-Hant", "zh-TW") == "high [zh-Hant, en]"
+  expect outcome(tables, "en zh-Hans zh-TW", "zh-TW") == "exact [zh-TW, en]"
+}
+
+test "the likely parts choose between the scripts, and the alias covers other regions" {
+  tables = naming_tables("zh>zh-Hans", chinese_rows)
+  expect outcome(tables, "en zh-Hans zh-Hant", "zh-TW") == "equivalent [zh-Hant, en]"
+  expect outcome(tables, "en zh-Hans zh-Hant", "zh-HK") == "high [zh-Hant, en]"
+  expect outcome(tables, "en zh-Hans zh-Hant", "zh") == "equivalent [zh-Hans, en]"
+  expect outcome(tables, "en zh-Hans zh-Hant", "zh-SG") == "high [zh-Hans, en]"
+  expect outcome(tables, "en zh-Hans zh-TW", "zh-TW") == "exact [zh-TW, en]"
+  expect outcome(tables, "en zh-Hans zh-TW", "zh-Hant") == "equivalent [zh-TW, en]"
 }

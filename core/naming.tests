@@ -41,3 +41,44 @@ test "rows that disagree are refused if neither outranks the other" {
   likely = each("iw>iw-Latn heb>heb-Hebr", "iw>iw-Latn iw>iw-Hebr he>he-Hebr")
   expect Naming.new(row_list("iw>he heb>he"), row_list(likely)) fails :conflict(_)
 }
+
+fn filled(aliases: Str, likely: Str, name: Str) -> Text {
+  "{Naming.new(row_list(aliases), row_list(likely)).fill_out(tag(name))}"
+}
+
+test "a language's usual script gives way to a likely row for the region" {
+  (name, full) =
+    each(("sr-ME", "sr-Latn-ME"), ("sr-BA", "sr-Cyrl-BA"), ("sr-Cyrl-ME", "sr-Cyrl-ME"))
+  expect filled(each("sr>sr-Cyrl", "sr>sr-Cyrl-RS"), "sr-ME>sr-Latn-ME", name) == full
+}
+
+test "it gives way however the tag or the row comes by its language and region" {
+  (aliases, likely, name) = each(
+    ("cmn>zh", "zh-TW>zh-Hant", "cmn-TW"),
+    ("cmn>zh", "cmn-TW>cmn-Hant", "zh-TW"),
+    ("und-158>und-TW", "zh-TW>zh-Hant", "zh-158"),
+    ("und-158>und-TW", "zh-158>zh-Hant", "zh-TW"),
+    ("und-Zzzz>und", "zh-TW>zh-Hant", "zh-Zzzz-TW"),
+    ("zh-Hans-TW>zh-Hans-CN", "zh-TW>zh-Hant", "zh-TW"),
+    ("", "und>zh zh-TW>zh-Hant", "und-TW"),
+  )
+
+  expect filled("zh>zh-Hans {aliases}", likely, name) == "zh-Hant-TW"
+}
+
+test "it stands where no row for the region gives a script" {
+  expect filled("zh>zh-Hans", "zh>zh-Hant-TW zh-SG>zh-SG", "zh-SG") == "zh-Hans-SG"
+  expect filled("zh>zh-Hans", "und>zh zh-TW>zh-Hant", "und-SG") == "zh-Hans-SG"
+  expect filled("zh>zh-Hans zh-Hans-SG>zh-Hans-CN", "zh-TW>zh-Hant", "zh-SG") == "zh-Hans-CN"
+  expect filled("sr>sr-Latn-RS", "sr-RS>sr-Cyrl-RS", "sr") == "sr-Latn-RS"
+}
+
+test "rows that only differ by the usual script don't disagree" {
+  expect filled("zh>zh-Hans", "zh-SG>zh-SG zh-SG>zh-Hans-SG", "zh-SG") == "zh-Hans-SG"
+}
+
+test "an alias that changes the language, names a region or only drops a script still wins" {
+  aliases = "sh>sr-Latn zh-SG>zh-Hant-SG und-Zzzz>und " + each("", "sr>sr-Cyrl zh>zh-Hans")
+  (name, full) = each(("sh-RS", "sr-Latn-RS"), ("zh-SG", "zh-Hant-SG"), ("en-Zzzz-GB", "en-GB"))
+  expect filled(aliases, "sr-RS>sr-Cyrl-RS zh-SG>zh-Hans-SG", name) == full
+}
