@@ -214,3 +214,44 @@ test "an alias to another spelling with no script changes no locale's script" (
     }
   }
 }
+
+// Aliases that add or swap a script are rare among generated rows, so these tests ask for them.
+data UsualScript { language: Language, script: Script, region: Region? }
+
+fn UsualScript.alias(self) -> (Tag, Tag) {
+  (Tag { language: @language }, Tag { language: @language, script: @script, region: @region })
+}
+
+test "a region has its likely row's script, and otherwise the one that an alias gives its language" (
+  generated: Rows,
+  usual: UsualScript,
+) {
+  likely = Rows { likely: generated.likely }.without_aliases().likely
+  built = Rows { aliases: [usual.alias()], likely }.tables()
+  for region in Region.all {
+    tag = Tag { language: usual.language, region }
+    script = likely.first_where(row => row.0 == tag)?.1.script else usual.script
+    expect built.fill_out(tag.locale()) == Tag { ..tag, script }.locale()
+  }
+}
+
+test "giving a language a script changes nothing in a region that has its own, under any name" (
+  generated: Rows,
+  usual: UsualScript,
+  region: Region,
+  script: Script,
+) {
+  home = Tag { language: usual.language, region }
+  likely = [(home, Tag { ..home, script })] + generated.likely
+  others = generated.aliases.filter(((key, name)) => key != Tag { language: name.language })
+  given = Rows { aliases: [usual.alias()] + others, likely }.without_bad_rows()
+  without = Rows { ..given, aliases: given.aliases[1..] }
+  if without.refusal() is not none { return }
+
+  (plain, built) = (without.tables(), given.tables())
+  for locale in as_locales(all_tags()) {
+    if Locale { ..plain.lineage(locale)[0], script: none } == home.locale() {
+      expect built.fill_out(locale) == plain.fill_out(locale)
+    }
+  }
+}
