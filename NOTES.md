@@ -6,9 +6,6 @@
   allowed.
 - Should a chain go on past the default? Today it doesn't, since the spec calls the default final.
   With a default of en-US, an en catalog is never used for someone who was given en-US.
-- Should an alias that adds a script give way to the likely parts? Today it doesn't. With
-  `("zh", "zh-Hans")`, zh-TW is Simplified whatever its likely row says, and falls back to zh-Hans.
-  Giving way would mend that, but could overrule an alias that was meant.
 - Should an alias ever drop a script that no likely row knows of? Today it does, as
   `("und-Zzzz", "und")` needs. So with `("zh-Hant", "zh-TW")`, `("zh-Hans", "zh-CN")` and no likely
   rows, zh-Hant-HK and zh-Hans-HK are one locale, and share a chain.
@@ -32,6 +29,8 @@
 5. A parent table with a loop is refused. Tables with no bad tag, conflict or loop are accepted.
 6. Each message comes from the first locale in my chain that has it, and is reported as missing
    only if none has.
+7. If my likely table says that a region uses a script, an alias that adds a script to the bare
+   language never gives that region another.
 
 ## Other rules
 - Tags ignore case, and may use `_` for `-`. `Locale.parse` refuses variants and extensions, as in
@@ -48,6 +47,8 @@
   refused if they disagree.
 - An alias that only adds a region, such as `("es", "es-ES")`, doesn't narrow the rows for es. They
   still cover es-MX, and es is still es-ES's parent.
+- An alias that adds a region as well as a script, such as `("zh", "zh-Hans-CN")`, gives way to a
+  region's likely row too. A tag with no region always gets the alias's script.
 - An alias may rename the script or region that a likely row guesses, but never removes it. Nor
   does it take a script from a tag if the likely parts say that its new name is in that script. So
   with `("zh-Hant", "zh-TW")` and a likely row for zh-TW, zh-Hant-US stays Traditional.

@@ -47,8 +47,11 @@ and try `tmp/demo "zh-HK, en;q=0.5"`.
 | `distances` | `("nb", "da", 8)` | How far the second is for someone who wants the first, and not the other way. A side with no region covers every region. |
 
 Give `likely` rows for each language that's written in several scripts, since that's the only way
-to know that zh-TW and zh differ. Don't use an alias for that: `("zh", "zh-Hans")` applies first,
-and to every region, so it makes zh-TW Simplified too.
+to know that zh-TW and zh differ. Aliases apply before those rows, with one exception. An alias
+from a bare language to the same language with a script, such as `("zh", "zh-Hans")`, only gives its
+usual script. Where a likely row for a tag's language and region gives a script, that row decides.
+An alias that changes the language, such as `("sh", "sr-Latn")`, or whose old name has a region,
+wins over the row.
 
 `Tables.new` refuses a bad tag, two rows that disagree, a loop of parents, and an alias whose old
 name leads into a loop.

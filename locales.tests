@@ -35,6 +35,10 @@ fn Rows.refusal(self) -> Fault? {
 }
 
 test "tables are refused only for a fault that the model finds, and always then" (generated: Rows) {
+  expect_refusals(generated)
+}
+
+fn expect_refusals(generated: Rows) {
   (good, bad) = generated.sift()
   expect good.refusal() is none
 
@@ -62,7 +66,10 @@ fn all_tags() -> List<Tag> {
 fn or_none<T: Plain>(parts: [T]) -> List<T?> { parts.map(part => some(part)) + [none] }
 
 test "every tag is filled out, and has its ancestors, as in the model" (generated: Rows) {
-  given = generated.without_bad_rows()
+  expect_names(generated.without_bad_rows())
+}
+
+fn expect_names(given: Rows) {
   built = given.tables()
   plain = given.model()
   for tag in all_tags() {
@@ -220,6 +227,15 @@ data UsualScript { language: Language, script: Script, region: Region? }
 
 fn UsualScript.alias(self) -> (Tag, Tag) {
   (Tag { language: @language }, Tag { language: @language, script: @script, region: @region })
+}
+
+test "tables that give languages their usual scripts agree with the model" (
+  generated: Rows,
+  usual: List<UsualScript>,
+) {
+  given = Rows { ..generated, aliases: usual.map(row => row.alias()) + generated.aliases }
+  expect_refusals(given)
+  expect_names(given.without_bad_rows())
 }
 
 test "a region has its likely row's script, and otherwise the one that an alias gives its language" (

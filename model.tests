@@ -71,23 +71,43 @@ fn Rows.names(self, tag: Tag) -> List<Tag> {
 
 fn Rows.current(self, tag: Tag) -> Tag { @names(tag).last() else tag }
 
+// Leaves out each alias from a bare language to the same language with a script.
+fn Rows.without_usual_scripts(self) -> Rows {
+  aliases = @aliases.filter(((key, name)) => {
+    key == und or key != Tag { language: name.language } or name.script is none
+  })
+
+  Rows { ..self, aliases }
+}
+
 fn Rows.current_likely(self) -> List<(Tag, Tag)> {
   own = @likely.map(((key, guess)) => {
     kept = Tag { script: guess.script, region: guess.without_parts_of(key).region }
     (key, @current(guess).filled_from(kept))
   })
 
+  regional = @without_usual_scripts()
   inherited = own
     .filter(((key, _)) => key.vagueness() != (false, false, false))
-    .flat_map(((key, guess)) => @names(key).map(name => (name, guess)))
+    .flat_map(((key, guess)) => {
+      partial = @names(key).filter(name => name.vagueness() != (false, false, false))
+      (regional.names(key) + partial).map(name => (name, guess))
+    })
+
   own + inherited.filter(((name, _)) => not own.any(row => row.0 == name))
 }
 
-// The tables once they've been read, with their rows under current names.
-pub type Model { rows: Rows }
+// The tables once they've been read, with their rows under current names. `regional` has the
+// aliases and likely parts as they'd be if no alias gave a bare language a script.
+pub type Model { rows: Rows, regional: Rows }
 
 pub fn Rows.model(self) -> Model {
-  var model = Model { rows: Rows { aliases: @aliases, likely: @current_likely() } }
+  regional = @without_usual_scripts()
+  var model = Model {
+    rows: Rows { aliases: @aliases, likely: @current_likely() },
+    regional: Rows { aliases: regional.aliases, likely: agreed(regional.current_likely()) },
+  }
+
   model.rows.parents = @parents.map(((child, parent)) => {
     (model.side(child), if parent == und { und } else { model.side(parent) })
   })
@@ -98,20 +118,33 @@ pub fn Rows.model(self) -> Model {
   model
 }
 
-// A tag keeps a script that the aliases drop, if the new name of its language and script implies
-// it.
-pub fn Model.fill_out(self, written: Tag) -> Tag {
-  short = @rows.current(written.without_region())
-  is_implied = short.script is none and @guess_parts(short).script == written.script
-  kept = if is_implied { Tag { script: written.script } } else { und }
-  @guess_parts(@rows.current(written).filled_from(kept))
+fn agreed(rows: [(Tag, Tag)]) -> List<(Tag, Tag)> {
+  rows.filter(row => rows.all(other => other.0 != row.0 or other.1 == row.1))
 }
 
-fn Model.guess_parts(self, start: Tag) -> Tag {
+// Where a likely row for a tag's language and region gives a script, the usual one has no say.
+fn Model.rows_for(self, tag: Tag) -> read Rows {
+  home = Tag { language: @regional.fill_out(tag).language, region: @regional.current(tag).region }
+  has_row = @regional.likely.any(((key, guess)) => key == home and guess.script is not none)
+  if home.region is not none and has_row { @regional } else { @rows }
+}
+
+pub fn Model.fill_out(self, tag: Tag) -> Tag { @rows_for(tag).fill_out(tag) }
+
+// A tag keeps a script that the aliases drop, if the new name of its language and script implies
+// it.
+fn Rows.fill_out(self, written: Tag) -> Tag {
+  short = @current(written.without_region())
+  is_implied = short.script is none and @guess_parts(short).script == written.script
+  kept = if is_implied { Tag { script: written.script } } else { und }
+  @guess_parts(@current(written).filled_from(kept))
+}
+
+fn Rows.guess_parts(self, start: Tag) -> Tag {
   var tag = start
   if tag == und { return und }
   loop {
-    (_, guess) = @rows.likely
+    (_, guess) = @likely
         .filter(((key, _)) => key.language == tag.language and tag.fits(key))
         .filter(((_, guess)) => tag.filled_from(guess) != tag)
         .min_by(((key, _)) => key.vagueness())
@@ -122,13 +155,14 @@ fn Model.guess_parts(self, start: Tag) -> Tag {
 
 // A tag under its current name, with its language and script filled in but not its region.
 fn Model.with_script(self, tag: Tag) -> Tag {
-  Tag { ..@fill_out(tag), region: @rows.current(tag).region }
+  Tag { ..@fill_out(tag), region: @rows_for(tag).current(tag).region }
 }
 
 // A side of a row has no region if it had none under some name in its final language and script.
 fn Model.side(self, written: Tag) -> Tag {
   tag = @with_script(written)
-  is_general = @rows.names(written)
+  is_general = @rows_for(written)
+    .names(written)
     .any(name => name.language == tag.language and tag.without_region().fits(name))
   if is_general { tag.without_region() } else { tag }
 }

@@ -26,6 +26,19 @@ pub fn Aliases.new(rows: [Row]) -> Aliases fails TableError {
   aliases
 }
 
+// Returns the aliases without those that give a language its usual script, as from zh to zh-Hans.
+pub fn Aliases.without_usual_scripts(self) -> Aliases {
+  var rows = copy @rows
+  rows.retain((old_name, new_name) => not gives_usual_script(old_name, new_name))
+  Aliases { rows }
+}
+
+fn gives_usual_script(old_name: Locale, new_name: Locale) -> Bool {
+  new_name.language is not none
+    and new_name.script is not none
+    and old_name == Locale { language: new_name.language }
+}
+
 // Returns the locale's current name. `new` refuses any loop that a row's own key leads to. Rows
 // could still combine to loop for some longer tag, which then keeps its last new name.
 pub fn Aliases.resolve(self, locale: Locale) -> Locale {

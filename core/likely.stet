@@ -34,6 +34,11 @@ pub fn Likely.fill(self, locale: Locale) -> Locale {
   @fill_once(@fill_once(locale))
 }
 
+// Whether a row for just this locale's language and region gives a script.
+pub fn Likely.has_regional_script(self, locale: Locale) -> Bool {
+  locale.region is not none and @rows.get(Locale { ..locale, script: none })?.script is not none
+}
+
 // Applies the most specific row that adds anything.
 fn Likely.fill_once(self, locale: Locale) -> Locale {
   for key in locale.patterns() {

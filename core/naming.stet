@@ -2,14 +2,29 @@
 
 import ./aliases { Aliases }
 import ./likely { Likely }
-import ./rows { Row, TableError, disagree }
+import ./rows { Row, TableError, disagree, undisputed }
 import ./tags { Locale }
 
-pub type Naming { aliases: Aliases, likely: Likely }
+// An alias from zh to zh-Hans only gives a language's usual script. So a locale whose region has a
+// script of its own is read as if there were no such aliases.
+pub type Naming {
+  usual: Reading,
+
+  // The tables without those aliases, or none if they have none.
+  regional: Reading?,
+}
+
+// Some aliases, and the likely parts under the names that they give.
+type Reading { aliases: Aliases, likely: Likely }
 
 pub fn Naming.new(alias_rows: [Row], likely_rows: [Row]) -> Naming fails TableError {
   claim if succeeds {
-    result.aliases.holds(alias_rows) and result.likely.holds(renamed(result.aliases, likely_rows))
+    result.usual.aliases.holds(alias_rows)
+      and result.usual.likely.holds(renamed(result.usual.aliases, likely_rows))
+  }
+
+  claim if succeeds and result.regional is some(regional) {
+    regional.likely.holds(undisputed(renamed(regional.aliases, likely_rows)))
   }
 
   claim if Aliases.new(alias_rows) returns aliases {
@@ -19,16 +34,22 @@ pub fn Naming.new(alias_rows: [Row], likely_rows: [Row]) -> Naming fails TableEr
   }
 
   aliases = Aliases.new(alias_rows)
-  current_rows = renamed(aliases, likely_rows)
-  Naming { aliases, likely: Likely.new(current_rows) }
+  usual = Reading { aliases, likely: Likely.new(renamed(aliases, likely_rows)) }
+  others = aliases.without_usual_scripts()
+  if others == aliases { return Naming { usual, regional: none } }
+
+  // Rows that agree once they have the usual script, as zh-SG and zh-Hans-SG do, are left to it.
+  likely = Likely.new(undisputed(renamed(others, likely_rows)))
+  Naming { usual, regional: Reading { aliases: others, likely } }
 }
 
 // A row of likely parts stays under its own key, since an alias from en to en-US leaves en-GB in
 // need of the row for en. It also counts for the key's new names, unless they have their own rows.
 fn renamed(aliases: Aliases, rows: [Row]) -> List<Row> {
+  spec without_usual = aliases.without_usual_scripts()
   claim every row in rows { result.has((row.0, renamed_guess(aliases, row))) }
   claim every row in rows {
-    every name in new_names(aliases, row.0) {
+    every name in new_names(aliases, without_usual, row.0) {
       has_key(rows, name) or result.has((name, renamed_guess(aliases, row)))
     }
   }
@@ -36,16 +57,18 @@ fn renamed(aliases: Aliases, rows: [Row]) -> List<Row> {
   claim every (name, guess) in result {
     any row in rows {
       guess == renamed_guess(aliases, row)
-        and (name == row.0 or (new_names(aliases, row.0).has(name) and not has_key(rows, name)))
+        and (name == row.0
+          or (new_names(aliases, without_usual, row.0).has(name) and not has_key(rows, name)))
     }
   }
 
   keys = Set.of(rows.map(row => row.0))
+  others = aliases.without_usual_scripts()
   var current_rows = List<Row>()
   for row in rows {
     guess = renamed_guess(aliases, row)
     current_rows.push((row.0, guess))
-    for name in new_names(aliases, row.0) {
+    for name in new_names(aliases, others, row.0) {
       if not keys.has(name) { current_rows.push((name, guess)) }
     }
   }
@@ -54,9 +77,20 @@ fn renamed(aliases: Aliases, rows: [Row]) -> List<Row> {
 }
 
 // A key with every part leaves nothing to guess, so its row says nothing about a shorter new name.
-fn new_names(aliases: Aliases, key: Locale) -> List<Locale> {
-  is_whole = key.language is not none and key.script is not none and key.region is not none
-  if is_whole { [] } else { aliases.names(key).filter(name => name != key) }
+// Nor does a row follow a usual script to such a key, where it could only clash with another.
+fn new_names(aliases: Aliases, without_usual: Aliases, key: Locale) -> List<Locale> {
+  if is_whole(key) { return [] }
+
+  var names = without_usual.names(key)
+  for name in aliases.names(key) {
+    if not is_whole(name) { names.push_unique(name) }
+  }
+
+  names.filter(name => name != key)
+}
+
+fn is_whole(locale: Locale) -> Bool {
+  locale.language is not none and locale.script is not none and locale.region is not none
 }
 
 // An alias may rename the parts that a row guesses, but can't take them away. One from zh-Hant to
@@ -79,7 +113,7 @@ spec fn has_key(rows: [Row], key: Locale) -> Bool {
 
 // Applies the aliases. One that only respells a script as a region, as from zh-Hant to zh-TW,
 // leaves the script in place, or zh-Hant-US would become zh-US and be taken for Simplified.
-fn Naming.current(self, locale: Locale) -> Locale {
+fn Reading.current(self, locale: Locale) -> Locale {
   name = @aliases.resolve(locale)
   if locale.script is none or name.script is not none { return name }
 
@@ -88,21 +122,33 @@ fn Naming.current(self, locale: Locale) -> Locale {
   if is_implied { Locale { ..name, script: locale.script } } else { name }
 }
 
-// Returns the locale under its current name, with every part that can be guessed.
-pub fn Naming.fill_out(self, locale: Locale) -> Locale { @likely.fill(@current(locale)) }
-
-// Returns the spelling by which parents and distances know a locale. Its script is written out, so
-// zh-TW and zh-Hant-TW are one locale. Its region isn't guessed, so en stays more general than
-// en-US.
-pub fn Naming.canonical(self, locale: Locale) -> Locale {
+fn Reading.canonical(self, locale: Locale) -> Locale {
   current = @current(locale)
   Locale { ..@likely.fill(current), region: current.region }
 }
 
+fn Naming.reading(self, locale: Locale) -> read Reading {
+  regional = @regional else return @usual
+  if regional.likely.has_regional_script(regional.canonical(locale)) { regional } else { @usual }
+}
+
+// Returns the locale under its current name, with every part that can be guessed.
+pub fn Naming.fill_out(self, locale: Locale) -> Locale {
+  reading = @reading(locale)
+  reading.likely.fill(reading.current(locale))
+}
+
+// Returns the spelling by which parents and distances know a locale. Its script is written out, so
+// zh-TW and zh-Hant-TW are one locale. Its region isn't guessed, so en stays more general than
+// en-US.
+pub fn Naming.canonical(self, locale: Locale) -> Locale { @reading(locale).canonical(locale) }
+
 // Returns the canonical form of one side of a row of parents or distances. A region that an alias
 // only added is left out, so with an alias from es to es-ES, a row for es still covers es-MX.
 pub fn Naming.row_side(self, side: Locale) -> Locale {
-  exact = @canonical(side)
+  reading = @reading(side)
+  exact = reading.canonical(side)
   general = Locale { ..exact, region: none }
-  if @aliases.names(side).any(name => general.patterns().has(name)) { general } else { exact }
+  is_general = reading.aliases.names(side).any(name => general.patterns().has(name))
+  if is_general { general } else { exact }
 }

@@ -77,6 +77,12 @@ test "rows that only differ by the usual script don't disagree" {
   expect filled("zh>zh-Hans", "zh-SG>zh-SG zh-SG>zh-Hans-SG", "zh-SG") == "zh-Hans-SG"
 }
 
+test "the usual script doesn't set one likely row against another" {
+  expect filled("sr>sr-Latn-RS", "sr>sr-Latn sr-RS>sr-Cyrl-RS", "sr-RS") == "sr-Cyrl-RS"
+  expect filled("zh>zh-Hant-TW", "zh>zh-Hans-CN zh-Hant>zh-Hant-TW", "zh") == "zh-Hant-TW"
+  expect filled("zh>zh-Hans cmn>zh", "cmn-TW>cmn-Hans zh-TW>zh-Hant", "zh-TW") == "zh-Hant-TW"
+}
+
 test "an alias that changes the language, names a region or only drops a script still wins" {
   aliases = "sh>sr-Latn zh-SG>zh-Hant-SG und-Zzzz>und " + each("", "sr>sr-Cyrl zh>zh-Hans")
   (name, full) = each(("sh-RS", "sr-Latn-RS"), ("zh-SG", "zh-Hant-SG"), ("en-Zzzz-GB", "en-GB"))

@@ -40,6 +40,17 @@ pub fn index_rows(table_name: Str, rows: [Row]) -> Map<Locale, Locale> fails Tab
   index
 }
 
+// Returns the rows that no other row contradicts.
+pub fn undisputed(rows: [Row]) -> List<Row> {
+  claim every row: Row {
+    result.has(row) == (rows.has(row) and every other in rows { other.0 != row.0 or other == row })
+  }
+
+  last = Map.of_pairs(rows)
+  disputed = Set.of(rows.filter(row => last.get(row.0) != row.1).map(row => row.0))
+  rows.filter(row => not disputed.has(row.0))
+}
+
 // Whether an index has all of these rows, and no others.
 pub spec fn is_index_of(index: Map<Locale, Locale>, rows: [Row]) -> Bool {
   (every row in rows { index.get(row.0) == row.1 })
