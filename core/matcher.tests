@@ -128,3 +128,30 @@ test "the likely parts choose between the scripts, and the alias covers other re
   expect outcome(tables, "en zh-Hans zh-TW", "zh-TW") == "exact [zh-TW, en]"
   expect outcome(tables, "en zh-Hans zh-TW", "zh-Hant") == "equivalent [zh-TW, en]"
 }
+
+const swaps = "zh-Hant>zh-TW zh-Hans>zh-CN"
+
+test "an alias from zh-Hant to zh-TW says that zh-TW is Traditional" {
+  tables = naming_tables(swaps, "")
+  expect outcome(tables, "en zh-CN zh-TW", "zh-Hant-HK") == "high [zh-TW, en]"
+  expect outcome(tables, "en zh-CN zh-TW", "zh-Hans-SG") == "high [zh-CN, en]"
+  expect outcome(tables, "en zh-CN zh-TW", "zh-Hant") == "equivalent [zh-TW, en]"
+}
+
+test "such aliases keep two scripts of one region out of each other's chains" {
+  request = each("zh-Hans-HK", "zh-Hant-HK")
+  expect outcome(naming_tables(swaps, ""), "en zh-Hans-HK zh-Hant-HK", request)
+    == "exact [{request}, en]"
+}
+
+test "such an alias outranks the likely row for the bare language" {
+  tables = naming_tables("zh-Hant>zh-TW", "zh>zh-Hans-CN")
+  expect outcome(tables, "en zh zh-TW", "zh-Hant") == "equivalent [zh-TW, en]"
+}
+
+test "such an alias outranks the language's usual script" {
+  tables = naming_tables("zh>zh-Hans zh-Hant>zh-TW", "")
+  expect outcome(tables, "en zh-Hans zh-TW", "zh-Hant") == "equivalent [zh-TW, en]"
+  expect outcome(tables, "en zh-Hans zh-TW", "zh-Hant-HK") == "high [zh-TW, en]"
+  expect outcome(tables, "en zh-Hans zh-TW", "zh-SG") == "high [zh-Hans, en]"
+}

@@ -88,3 +88,37 @@ test "an alias that changes the language, names a region or only drops a script 
   (name, full) = each(("sh-RS", "sr-Latn-RS"), ("zh-SG", "zh-Hant-SG"), ("en-Zzzz-GB", "en-GB"))
   expect filled(aliases, "sr-RS>sr-Cyrl-RS zh-SG>zh-Hans-SG", name) == full
 }
+
+test "a script that's swapped for a region is kept, whatever other aliases and rows would add" {
+  (aliases, likely, name) = each(
+    ("zh-HK>zh-Hans-HK", "", "zh-Hant-HK"),
+    ("zh-Hant-HK>zh-HK zh>zh-Hans", "", "zh-Hant-HK"),
+    ("zh>zh-Hans zh-Hans-HK>zh-Hans-CN", "", "zh-Hant-HK"),
+    ("cmn>zh", "", "cmn-Hant-HK"),
+    ("yue>zh-Hant", "zh>zh-Hans", "yue-HK"),
+    ("zh>zh-Hans", "zh-HK>zh-Hans", "zh-Hant-HK"),
+    ("zh>zh-Hans", "zh-HK>zh-Hant-HK", "zh-HK"),
+    ("zh>zh-Hans", "und-HK>zh-Hant-HK", "und-HK"),
+    ("", "zh>zh-Hans zh-TW>zh-TW", "zh-Hant-HK"),
+  )
+
+  expect filled("zh-Hant>zh-TW {aliases}", likely, name) == "zh-Hant-HK"
+}
+
+test "the row that a swap implies outranks those of old names, and counts for new ones" {
+  expect filled("zh-Hant>zh-TW zh>zh-TW", "zh>zh-Hans-CN", "zh-TW") == "zh-Hant-TW"
+  expect filled("zh-Hant>zh-TW", "zh-Hant>zh-TW", "zh-TW") == "zh-Hant-TW"
+  expect filled("zh-Hant>zh-TW zh>cmn", "", "zh-TW") == "cmn-Hant-TW"
+}
+
+test "a swap implies no row if its new name has one, or another swap disagrees" {
+  expect filled("zh-Hant>zh-TW", "zh-TW>zh-Hans-TW", each("zh-TW", "zh-Hant")) == "zh-Hans-TW"
+  expect filled("zh-Hant>zh-TW", "zh-TW>zh-TW", "zh-TW") == "zh-TW"
+  expect filled("zh-Hant>zh-TW zh-Hans>zh-TW", "", each("zh-TW", "zh-Hant", "zh-Hans")) == "zh-TW"
+  expect filled("zh-Hant>zh-TW zh-Hans>zh-CN zh-TW>zh-HK zh-CN>zh-HK", "", "zh-HK") == "zh-HK"
+}
+
+test "only an alias within one language, from a script alone to a region alone, is a swap" {
+  expect filled(each("cmn-Hant>zh-TW", "und-Hant>und-TW", "zh-Hant-HK>zh-TW"), "", "zh-TW")
+    == "zh-TW"
+}
