@@ -271,3 +271,70 @@ test "giving a language a script changes nothing in a region that has its own, u
     }
   }
 }
+
+data Swap { language: Language, script: Script, region: Region }
+
+fn Swap.alias(self) -> (Tag, Tag) {
+  (Tag { language: @language, script: @script }, Tag { language: @language, region: @region })
+}
+
+// Returns the rows with this alias, and without those that could contradict it: another swap for
+// its region, an alias for its script in one region, or a likely row that gives its region another.
+fn Swap.among(self, rows: Rows, usual: UsualScript?) -> Rows {
+  (old_name, new_name) = @alias()
+  var aliases: List<(Tag, Tag)> = [@alias()]
+  if usual is some(row) {
+    aliases.push(UsualScript { ..row, language: @language }.alias())
+  }
+
+  for (key, name) in rows.aliases {
+    is_rival = name == new_name and key.language == @language and key.script is not none
+    if not is_rival and Tag { ..key, region: none } != old_name { aliases.push((key, name)) }
+  }
+
+  likely = rows.likely.filter(((key, guess)) => {
+    key != new_name or (guess.script else @script) == @script
+  })
+
+  Rows { aliases, likely }.without_bad_rows()
+}
+
+test "an alias that swaps my script for a region never has me read another script" (
+  generated: Rows,
+  swap: Swap,
+  usual: UsualScript?,
+  others: List<Tag>,
+  default_tag: Tag,
+) {
+  built = swap.among(generated, usual).tables()
+  chooser = Matcher.new(built, as_locales(others + [default_tag]), default_tag.locale())
+  for region in or_none(Region.all) {
+    mine = Tag { language: swap.language, script: swap.script, region }.locale()
+    expect built.fill_out(mine).script == mine.script
+    chain = chooser.choose([mine]).chain
+    for link in chain[..chain.size - 1] {
+      expect built.fill_out(link).script is none or built.fill_out(link).script == mine.script
+    }
+  }
+}
+
+test "such an alias counts as a likely row for its region" (
+  generated: Rows,
+  swap: Swap,
+  usual: UsualScript?,
+) {
+  home = swap.alias().1
+  likely = generated.likely.filter(row => row.0 != home)
+  given = swap.among(Rows { ..generated, likely }, usual)
+  spelled_out = Rows {
+    ..given,
+    likely: given.likely + [(home, Tag { ..home, script: swap.script })],
+  }
+
+  if spelled_out.refusal() is not none { return }
+
+  (implied, written) = (given.tables(), spelled_out.tables())
+  for locale in as_locales(all_tags()) {
+    expect implied.fill_out(locale) == written.fill_out(locale)
+  }
+}
