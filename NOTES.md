@@ -6,9 +6,11 @@
   allowed.
 - Should a chain go on past the default? Today it doesn't, since the spec calls the default final.
   With a default of en-US, an en catalog is never used for someone who was given en-US.
-- Should an alias ever drop a script that no likely row knows of? Today it does, as
-  `("und-Zzzz", "und")` needs. So with `("zh-Hant", "zh-TW")`, `("zh-Hans", "zh-CN")` and no likely
-  rows, zh-Hant-HK and zh-Hans-HK are one locale, and share a chain.
+- Should `("zh", "zh-Hans")` and `("zh-Hans", "zh-CN")` be accepted together? Today they're refused
+  as a loop, zh-CN -> zh-Hans-CN -> zh-CN. Writing `("zh", "zh-CN")` for the first avoids it.
+- Should a tag keep a swapped script when another row contradicts the swap? Today it doesn't. With
+  `("zh-Hant", "zh-TW")` and the likely row `("zh-TW", "zh-Hans-TW")`, zh-Hant is zh-Hans-TW, so that
+  it still meets the catalog that the alias names.
 - Should aliases that only loop together be refused? Today they aren't. With `("sr-BA", "bs-BA")`
   and `("bs-Cyrl", "sr-Cyrl")`, sr-Cyrl-BA and bs-Cyrl-BA swap names, so a request for sr-Cyrl
   misses a supported sr-Cyrl-BA. Finding these means trying combinations of rows.
@@ -31,6 +33,8 @@
    only if none has.
 7. If my likely table says that a region uses a script, an alias that adds a script to the bare
    language never gives that region another.
+8. Unless another row contradicts it, an alias that swaps my script for a region never turns me into
+   a reader of another script, in the choice or in the chain before the default.
 
 ## Other rules
 - Tags ignore case, and may use `_` for `-`. `Locale.parse` refuses variants and extensions, as in
@@ -51,7 +55,12 @@
   region's likely row too. A tag with no region always gets the alias's script.
 - An alias may rename the script or region that a likely row guesses, but never removes it. Nor
   does it take a script from a tag if the likely parts say that its new name is in that script. So
-  with `("zh-Hant", "zh-TW")` and a likely row for zh-TW, zh-Hant-US stays Traditional.
+  with `("cmn-Hant", "zh-TW")` and a likely row for zh-TW, cmn-Hant-US stays Traditional.
+- A swap of a script for a region is contradicted by a likely row that gives its new name another
+  script. Without a row that gives one, it's contradicted by a swap from another script to that name.
+  A tag that another alias gives the swapped script keeps it too.
+- The row that a swap implies outranks a row for an old name. If further aliases lead two implied
+  rows to one name, and they disagree, neither counts there.
 - The likely parts never fill out `und` alone, since that guess would outrank a real request.
 - Rows of parents and distances are for a locale's likely script, so a row for zh doesn't cover
   zh-Hant.

@@ -53,6 +53,11 @@ usual script. Where a likely row for a tag's language and region gives a script,
 An alias that changes the language, such as `("sh", "sr-Latn")`, or whose old name has a region,
 wins over the row.
 
+An alias that swaps a script for a region, such as `("zh-Hant", "zh-TW")`, counts as the likely row
+`("zh-TW", "zh-Hant-TW")`. A tag in that script keeps it, whatever its region and whatever script
+another alias would add. No row is implied if the new name has its own, or if two such aliases give
+it different scripts, and the tables are still accepted.
+
 `Tables.new` refuses a bad tag, two rows that disagree, a loop of parents, and an alias whose old
 name leads into a loop.
 

@@ -229,11 +229,16 @@ fn UsualScript.alias(self) -> (Tag, Tag) {
   (Tag { language: @language }, Tag { language: @language, script: @script, region: @region })
 }
 
-test "tables that give languages their usual scripts agree with the model" (
+type FewUsualScripts = List<UsualScript> where it.size <= 4
+type FewSwaps = List<Swap> where it.size <= 6
+
+test "tables that add and swap scripts agree with the model" (
   generated: Rows,
-  usual: List<UsualScript>,
+  usual: FewUsualScripts,
+  swaps: FewSwaps,
 ) {
-  given = Rows { ..generated, aliases: usual.map(row => row.alias()) + generated.aliases }
+  aliases = swaps.map(row => row.alias()) + usual.map(row => row.alias()) + generated.aliases
+  given = Rows { ..generated, aliases }
   expect_refusals(given)
   expect_names(given.without_bad_rows())
 }
@@ -323,15 +328,14 @@ test "such an alias counts as a likely row for its region" (
   swap: Swap,
   usual: UsualScript?,
 ) {
-  home = swap.alias().1
-  likely = generated.likely.filter(row => row.0 != home)
-  given = swap.among(Rows { ..generated, likely }, usual)
-  spelled_out = Rows {
-    ..given,
-    likely: given.likely + [(home, Tag { ..home, script: swap.script })],
-  }
+  given = swap.among(generated, usual)
+  unwritten = given.swaps().filter(said => given.likely.all(row => row.0 != said.0))
+  spelled_out = Rows { ..given, likely: given.likely + unwritten }
 
-  if spelled_out.refusal() is not none { return }
+  // Rows that disagree, even where a usual script hides it, don't say what the answer is.
+  if (spelled_out.refusal() else spelled_out.without_usual_scripts().refusal()) is not none {
+    return
+  }
 
   (implied, written) = (given.tables(), spelled_out.tables())
   for locale in as_locales(all_tags()) {

@@ -72,7 +72,7 @@ fn Rows.names(self, tag: Tag) -> List<Tag> {
 fn Rows.current(self, tag: Tag) -> Tag { @names(tag).last() else tag }
 
 // Leaves out each alias from a bare language to the same language with a script.
-fn Rows.without_usual_scripts(self) -> Rows {
+pub fn Rows.without_usual_scripts(self) -> Rows {
   aliases = @aliases.filter(((key, name)) => {
     key == und or key != Tag { language: name.language } or name.script is none
   })
@@ -80,10 +80,47 @@ fn Rows.without_usual_scripts(self) -> Rows {
   Rows { ..self, aliases }
 }
 
-fn Rows.current_likely(self) -> List<(Tag, Tag)> {
-  own = @likely.map(((key, guess)) => {
+// Returns the new name and the old script of each alias that swaps a script for a region.
+pub fn Rows.swaps(self) -> List<(Tag, Tag)> {
+  @aliases
+    .filter(((key, name)) => key.language == name.language)
+    .filter(((key, _)) => key.vagueness() == (false, false, true))
+    .filter(((_, name)) => name.vagueness() == (false, true, false))
+    .map(((key, name)) => (name, Tag { ..name, script: key.script }))
+}
+
+// Whether an alias swaps this tag's script for a region that uses it. The likely table says which
+// script a region uses, or else the swaps do.
+fn Rows.is_swapped(self, tag: Tag) -> Bool {
+  (_, name) = @aliases.first_where(row => row.0 == tag.without_region()) else return false
+  said = (name, Tag { ..name, script: tag.script })
+  if tag.language != name.language or not @swaps().has(said) { return false }
+
+  given = @likely
+    .filter(((key, guess)) => key == name and guess.script is not none)
+    .map(((key, guess)) => (key, Tag { ..key, script: guess.script }))
+  if agreed(given).is_empty() { agreed(@swaps()).has(said) } else { given.has(said) }
+}
+
+// Returns the swapped script that a tag would lose on the way to its current name, or else und.
+fn Rows.swapped_script(self, tag: Tag) -> Tag {
+  names = @names(tag)
+  for at, name in names {
+    if names.get(at + 1) is some(next) and next.script is none and @is_swapped(name) {
+      return Tag { script: name.script }
+    }
+  }
+
+  und
+}
+
+// A tag under its current name, in any script of its own that was swapped.
+fn Rows.respelled(self, tag: Tag) -> Tag { @swapped_script(tag).filled_from(@current(tag)) }
+
+fn Rows.under_current_names(self, likely: [(Tag, Tag)]) -> List<(Tag, Tag)> {
+  own = likely.map(((key, guess)) => {
     kept = Tag { script: guess.script, region: guess.without_parts_of(key).region }
-    (key, @current(guess).filled_from(kept))
+    (key, @respelled(guess).filled_from(kept))
   })
 
   regional = @without_usual_scripts()
@@ -94,18 +131,31 @@ fn Rows.current_likely(self) -> List<(Tag, Tag)> {
       (regional.names(key) + partial).map(name => (name, guess))
     })
 
-  own + inherited.filter(((name, _)) => not own.any(row => row.0 == name))
+  own + giving_way_to(own, inherited)
 }
 
-// The tables once they've been read, with their rows under current names. `regional` has the
-// aliases and likely parts as they'd be if no alias gave a bare language a script.
-pub type Model { rows: Rows, regional: Rows }
+fn Rows.current_likely(self) -> List<(Tag, Tag)> {
+  said = giving_way_to(@likely, agreed(@swaps()))
+  implied = giving_way_to(@likely, agreed(@under_current_names(said)))
+  implied + giving_way_to(implied, @under_current_names(@likely))
+}
+
+fn giving_way_to(others: [(Tag, Tag)], rows: [(Tag, Tag)]) -> List<(Tag, Tag)> {
+  rows.filter(row => not others.any(other => other.0 == row.0))
+}
+
+// Some rows as they were written, and their likely parts under current names.
+data Names { written: Rows, likely: List<(Tag, Tag)> }
+
+// The tables once they've been read. `regional` is as if no alias gave a bare language a script,
+// and `rows` has the parents and distances under current names.
+pub type Model { usual: Names, regional: Names, rows: Rows = Rows {} }
 
 pub fn Rows.model(self) -> Model {
   regional = @without_usual_scripts()
   var model = Model {
-    rows: Rows { aliases: @aliases, likely: @current_likely() },
-    regional: Rows { aliases: regional.aliases, likely: agreed(regional.current_likely()) },
+    usual: Names { written: self, likely: @current_likely() },
+    regional: Names { written: regional, likely: agreed(regional.current_likely()) },
   }
 
   model.rows.parents = @parents.map(((child, parent)) => {
@@ -122,25 +172,28 @@ fn agreed(rows: [(Tag, Tag)]) -> List<(Tag, Tag)> {
   rows.filter(row => rows.all(other => other.0 != row.0 or other.1 == row.1))
 }
 
-// Where a likely row for a tag's language and region gives a script, the usual one has no say.
-fn Model.rows_for(self, tag: Tag) -> read Rows {
-  home = Tag { language: @regional.fill_out(tag).language, region: @regional.current(tag).region }
+// The usual script has no say where a likely row for a tag's language and region gives one, or the
+// tag keeps its own.
+fn Model.names_for(self, tag: Tag) -> read Names {
+  region = @regional.written.current(tag).region
+  home = Tag { language: @regional.fill_out(tag).language, region }
   has_row = @regional.likely.any(((key, guess)) => key == home and guess.script is not none)
-  if home.region is not none and has_row { @regional } else { @rows }
+  keeps_script = @regional.written.swapped_script(tag) != und
+  if (region is not none and has_row) or keeps_script { @regional } else { @usual }
 }
 
-pub fn Model.fill_out(self, tag: Tag) -> Tag { @rows_for(tag).fill_out(tag) }
+pub fn Model.fill_out(self, tag: Tag) -> Tag { @names_for(tag).fill_out(tag) }
 
-// A tag keeps a script that the aliases drop, if the new name of its language and script implies
-// it.
-fn Rows.fill_out(self, written: Tag) -> Tag {
-  short = @current(written.without_region())
-  is_implied = short.script is none and @guess_parts(short).script == written.script
-  kept = if is_implied { Tag { script: written.script } } else { und }
-  @guess_parts(@current(written).filled_from(kept))
+// A tag also keeps a script that the aliases drop, if the new name of its language and script
+// implies it.
+fn Names.fill_out(self, tag: Tag) -> Tag {
+  short = @written.current(tag.without_region())
+  is_implied = short.script is none and @guess_parts(short).script == tag.script
+  kept = if is_implied { Tag { script: tag.script } } else { und }
+  @guess_parts(@written.respelled(tag).filled_from(kept))
 }
 
-fn Rows.guess_parts(self, start: Tag) -> Tag {
+fn Names.guess_parts(self, start: Tag) -> Tag {
   var tag = start
   if tag == und { return und }
   loop {
@@ -155,15 +208,14 @@ fn Rows.guess_parts(self, start: Tag) -> Tag {
 
 // A tag under its current name, with its language and script filled in but not its region.
 fn Model.with_script(self, tag: Tag) -> Tag {
-  Tag { ..@fill_out(tag), region: @rows_for(tag).current(tag).region }
+  Tag { ..@fill_out(tag), region: @names_for(tag).written.current(tag).region }
 }
 
 // A side of a row has no region if it had none under some name in its final language and script.
 fn Model.side(self, written: Tag) -> Tag {
   tag = @with_script(written)
-  is_general = @rows_for(written)
-    .names(written)
-    .any(name => name.language == tag.language and tag.without_region().fits(name))
+  names = @names_for(written).written.names(written)
+  is_general = names.any(name => name.language == tag.language and tag.without_region().fits(name))
   if is_general { tag.without_region() } else { tag }
 }
 
@@ -184,12 +236,12 @@ pub type Fault = conflict(Text) | alias_loop | parent_loop
 
 // Returns every reason to refuse the rows.
 pub fn Rows.faults(self) -> List<Fault> {
-  current = @model().rows
-  parents = current.parents
-  distances = current.distances.map(((from, to, distance)) => ((from, to), distance))
+  current = @model()
+  parents = current.rows.parents
+  distances = current.rows.distances.map(((from, to, distance)) => ((from, to), distance))
   var faults = List<Fault>()
   if disagree(@aliases) { faults.push(:conflict("aliases")) }
-  if disagree(current.likely) { faults.push(:conflict("likely")) }
+  if disagree(current.usual.likely) { faults.push(:conflict("likely")) }
   if disagree(parents) { faults.push(:conflict("parents")) }
   if disagree(distances) { faults.push(:conflict("distances")) }
   if @aliases.any(((key, _)) => @renamed(@current(key)) is not none) { faults.push(:alias_loop) }

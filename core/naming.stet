@@ -2,11 +2,12 @@
 
 import ./aliases { Aliases }
 import ./likely { Likely }
-import ./rows { Row, TableError, disagree, undisputed }
+import ./rows { Row, TableError, disagree, has_key, undisputed, without_keys_of }
+import ./swaps { Swaps }
 import ./tags { Locale }
 
-// An alias from zh to zh-Hans only gives a language's usual script. So a locale whose region has a
-// script of its own is read as if there were no such aliases.
+// An alias from zh to zh-Hans only gives a language's usual script. So a locale that has a script
+// from its region's row, or keeps one that's swapped, is read as if there were no such aliases.
 pub type Naming {
   usual: Reading,
 
@@ -15,48 +16,83 @@ pub type Naming {
 }
 
 // Some aliases, and the likely parts under the names that they give.
-type Reading { aliases: Aliases, likely: Likely }
+type Reading { aliases: Aliases, swaps: Swaps, likely: Likely }
 
 pub fn Naming.new(alias_rows: [Row], likely_rows: [Row]) -> Naming fails TableError {
+  spec all_swaps = Swaps.new(alias_rows, likely_rows)
   claim if succeeds {
     result.usual.aliases.holds(alias_rows)
-      and result.usual.likely.holds(renamed(result.usual.aliases, likely_rows))
+      and result.usual.likely.holds(current_rows(result.usual.aliases, all_swaps, likely_rows))
   }
 
   claim if succeeds and result.regional is some(regional) {
-    regional.likely.holds(undisputed(renamed(regional.aliases, likely_rows)))
+    regional.likely.holds(undisputed(current_rows(regional.aliases, all_swaps, likely_rows)))
   }
 
   claim if Aliases.new(alias_rows) returns aliases {
-    if disagree(renamed(aliases, likely_rows)) { fails :conflict(_) } else { succeeds }
+    if disagree(current_rows(aliases, all_swaps, likely_rows)) {
+      fails :conflict(_)
+    } else {
+      succeeds
+    }
   } else {
     fails :conflict(_) or fails :alias_loop(_)
   }
 
   aliases = Aliases.new(alias_rows)
-  usual = Reading { aliases, likely: Likely.new(renamed(aliases, likely_rows)) }
+  swaps = Swaps.new(alias_rows, likely_rows)
+  usual = Reading { aliases, swaps, likely: Likely.new(current_rows(aliases, swaps, likely_rows)) }
   others = aliases.without_usual_scripts()
   if others == aliases { return Naming { usual, regional: none } }
 
   // Rows that agree once they have the usual script, as zh-SG and zh-Hans-SG do, are left to it.
-  likely = Likely.new(undisputed(renamed(others, likely_rows)))
-  Naming { usual, regional: Reading { aliases: others, likely } }
+  likely = Likely.new(undisputed(current_rows(others, swaps, likely_rows)))
+  Naming { usual, regional: Reading { aliases: others, swaps, likely } }
+}
+
+// Returns the user's rows of likely parts and those that swaps imply. An implied row gives way to a
+// key's own row, and outranks one that was for an old name.
+fn current_rows(aliases: Aliases, swaps: Swaps, rows: [Row]) -> List<Row> {
+  spec given = renamed(aliases, swaps, rows)
+  spec from_swaps = renamed(aliases, swaps, swaps.implied)
+  claim every row in result {
+    given.has(row) or (from_swaps.has(row) and not has_key(rows, row.0))
+  }
+
+  claim every row in given {
+    result.has(row) or (has_key(from_swaps, row.0) and not has_key(rows, row.0))
+  }
+
+  claim every row in undisputed(from_swaps) { result.has(row) or has_key(rows, row.0) }
+
+  // An implied row is never a reason to refuse the tables.
+  claim if disagree(result) { disagree(given) }
+
+  implied = without_keys_of(undisputed(renamed(aliases, swaps, swaps.implied)), rows)
+  rest = without_keys_of(renamed(aliases, swaps, rows), implied)
+  prove not disagree(implied)
+  prove if disagree(rest) { disagree(given) }
+  prove every a in implied {
+    every b in rest { a.0 != b.0 }
+  }
+
+  implied + rest
 }
 
 // A row of likely parts stays under its own key, since an alias from en to en-US leaves en-GB in
 // need of the row for en. It also counts for the key's new names, unless they have their own rows.
-fn renamed(aliases: Aliases, rows: [Row]) -> List<Row> {
+fn renamed(aliases: Aliases, swaps: Swaps, rows: [Row]) -> List<Row> {
   spec without_usual = aliases.without_usual_scripts()
-  claim every row in rows { result.has((row.0, renamed_guess(aliases, row))) }
+  claim every row in rows { result.has((row.0, renamed_guess(aliases, swaps, row))) }
   claim every row in rows {
     every name in new_names(aliases, without_usual, row.0) {
-      has_key(rows, name) or result.has((name, renamed_guess(aliases, row)))
+      has_key(rows, name) or result.has((name, renamed_guess(aliases, swaps, row)))
     }
   }
 
   claim every (name, guess) in result {
     any row in rows {
-      guess == renamed_guess(aliases, row)
+      guess == renamed_guess(aliases, swaps, row)
         and (name == row.0
           or (new_names(aliases, without_usual, row.0).has(name) and not has_key(rows, name)))
     }
@@ -64,16 +100,16 @@ fn renamed(aliases: Aliases, rows: [Row]) -> List<Row> {
 
   keys = Set.of(rows.map(row => row.0))
   others = aliases.without_usual_scripts()
-  var current_rows = List<Row>()
+  var filed = List<Row>()
   for row in rows {
-    guess = renamed_guess(aliases, row)
-    current_rows.push((row.0, guess))
+    guess = renamed_guess(aliases, swaps, row)
+    filed.push((row.0, guess))
     for name in new_names(aliases, others, row.0) {
-      if not keys.has(name) { current_rows.push((name, guess)) }
+      if not keys.has(name) { filed.push((name, guess)) }
     }
   }
 
-  current_rows
+  filed
 }
 
 // A key with every part leaves nothing to guess, so its row says nothing about a shorter new name.
@@ -95,26 +131,29 @@ fn is_whole(locale: Locale) -> Bool {
 
 // An alias may rename the parts that a row guesses, but can't take them away. One from zh-Hant to
 // zh-TW would otherwise erase the very row that says zh-TW is in Hant.
-fn renamed_guess(aliases: Aliases, row: Row) -> Locale {
+fn renamed_guess(aliases: Aliases, swaps: Swaps, row: Row) -> Locale {
   claim row.1.script is none or result.script is not none
   claim row.1.region is none or row.0.region is not none or result.region is not none
 
   (key, guess) = row
-  name = aliases.resolve(guess)
+  name = resolve(aliases, swaps, guess)
 
   // A region that's also in the key isn't a guess.
   guessed_region = if key.region is none { guess.region } else { none }
   Locale { ..name, script: name.script else guess.script, region: name.region else guessed_region }
 }
 
-spec fn has_key(rows: [Row], key: Locale) -> Bool {
-  any row in rows { row.0 == key }
+// Applies the aliases, but keeps a script that one of them swaps for a region.
+fn resolve(aliases: Aliases, swaps: Swaps, locale: Locale) -> Locale {
+  names = aliases.names(locale)
+  name = names[names.size - 1]
+  Locale { ..name, script: swaps.kept_script(names) else name.script }
 }
 
-// Applies the aliases. One that only respells a script as a region, as from zh-Hant to zh-TW,
-// leaves the script in place, or zh-Hant-US would become zh-US and be taken for Simplified.
+// Applies the aliases. One whose new name implies the script that it drops, as from cmn-Hant to
+// zh-TW, leaves it in place, or cmn-Hant-US would become zh-US and be taken for Simplified.
 fn Reading.current(self, locale: Locale) -> Locale {
-  name = @aliases.resolve(locale)
+  name = resolve(@aliases, @swaps, locale)
   if locale.script is none or name.script is not none { return name }
 
   respelled = @aliases.resolve(Locale { ..locale, region: none })
@@ -129,7 +168,9 @@ fn Reading.canonical(self, locale: Locale) -> Locale {
 
 fn Naming.reading(self, locale: Locale) -> read Reading {
   regional = @regional else return @usual
-  if regional.likely.has_regional_script(regional.canonical(locale)) { regional } else { @usual }
+  has_own_script = regional.likely.has_regional_script(regional.canonical(locale))
+    or regional.swaps.kept_script(regional.aliases.names(locale)) is not none
+  if has_own_script { regional } else { @usual }
 }
 
 // Returns the locale under its current name, with every part that can be guessed.

@@ -111,6 +111,13 @@ test "the row that a swap implies outranks those of old names, and counts for ne
   expect filled("zh-Hant>zh-TW zh>cmn", "", "zh-TW") == "cmn-Hant-TW"
 }
 
+test "implied rows that would be refused if they were written out count for nothing" {
+  aliases = "zh-Hant>zh-TW cmn-Hant>cmn-TW zh>yue cmn>yue zh-Hant-TW>zh-HK"
+  written = "zh-TW>zh-Hant-TW cmn-TW>cmn-Hant-TW"
+  expect Naming.new(row_list(aliases), row_list(written)) fails :conflict(_)
+  expect filled(aliases, "", "yue-TW") == "yue-TW"
+}
+
 test "a swap implies no row if its new name has one, or another swap disagrees" {
   expect filled("zh-Hant>zh-TW", "zh-TW>zh-Hans-TW", each("zh-TW", "zh-Hant")) == "zh-Hans-TW"
   expect filled("zh-Hant>zh-TW", "zh-TW>zh-TW", "zh-TW") == "zh-TW"

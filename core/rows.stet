@@ -42,13 +42,27 @@ pub fn index_rows(table_name: Str, rows: [Row]) -> Map<Locale, Locale> fails Tab
 
 // Returns the rows that no other row contradicts.
 pub fn undisputed(rows: [Row]) -> List<Row> {
+  claim not disagree(result)
   claim every row: Row {
     result.has(row) == (rows.has(row) and every other in rows { other.0 != row.0 or other == row })
   }
 
   last = Map.of_pairs(rows)
-  disputed = Set.of(rows.filter(row => last.get(row.0) != row.1).map(row => row.0))
-  rows.filter(row => not disputed.has(row.0))
+  without_keys_of(rows, rows.filter(row => last.get(row.0) != row.1))
+}
+
+// Returns the rows whose keys aren't among those of the others.
+pub fn without_keys_of(rows: [Row], others: [Row]) -> List<Row> {
+  claim every row: Row {
+    result.has(row) == (rows.has(row) and not has_key(others, row.0))
+  }
+
+  keys = Set.of(others.map(row => row.0))
+  rows.filter(row => not keys.has(row.0))
+}
+
+pub spec fn has_key(rows: [Row], key: Locale) -> Bool {
+  any row in rows { row.0 == key }
 }
 
 // Whether an index has all of these rows, and no others.
