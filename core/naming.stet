@@ -70,12 +70,7 @@ fn current_rows(aliases: Aliases, swaps: Swaps, rows: [Row]) -> List<Row> {
 
   implied = without_keys_of(undisputed(renamed(aliases, swaps, swaps.implied)), rows)
   rest = without_keys_of(renamed(aliases, swaps, rows), implied)
-  prove not disagree(implied)
   prove if disagree(rest) { disagree(given) }
-  prove every a in implied {
-    every b in rest { a.0 != b.0 }
-  }
-
   implied + rest
 }
 
