@@ -110,14 +110,12 @@ fn renamed(aliases: Aliases, swaps: Swaps, rows: [Row]) -> List<Row> {
 // A key with every part leaves nothing to guess, so its row says nothing about a shorter new name.
 // Nor does a row follow a usual script to such a key, where it could only clash with another.
 fn new_names(aliases: Aliases, without_usual: Aliases, key: Locale) -> List<Locale> {
-  if is_whole(key) { return [] }
+  names = aliases.names(key)
+  if is_whole(key) or names.size == 1 { return [] }
 
-  var names = without_usual.names(key)
-  for name in aliases.names(key) {
-    if not is_whole(name) { names.push_unique(name) }
-  }
-
-  names.filter(name => name != key)
+  Set.of(without_usual.names(key) + names.filter(name => not is_whole(name)))
+    .into_list()
+    .filter(name => name != key)
 }
 
 fn is_whole(locale: Locale) -> Bool {

@@ -24,6 +24,8 @@ pub fn Swaps.new(alias_rows: [Row], likely_rows: [Row]) -> Swaps {
   }
 
   swaps = alias_rows.filter(alias => is_swap(alias))
+  if swaps.is_empty() { return Swaps { implied: [], upheld: Set() } }
+
   said = undisputed(swaps.map(((old_name, new_name)) => with_script(new_name, old_name)))
   implied = without_keys_of(said, likely_rows)
 
