@@ -1,25 +1,11 @@
 # Notes
 
 ## Open questions
-- Should a fallback chain include the person's other languages? Today it doesn't. It follows the
-  chosen locale's parents, since French text amid Russian would be a change of script that no table
-  allowed.
-- Should a chain go on past the default? Today it doesn't, since the spec calls the default final.
-  With a default of en-US, an en catalog is never used for someone who was given en-US.
 - Should `("zh", "zh-Hans")` and `("zh-Hans", "zh-CN")` be accepted together? Today they're refused
   as a loop, zh-CN -> zh-Hans-CN -> zh-CN. Writing `("zh", "zh-CN")` for the first avoids it.
 - Should a tag keep a swapped script when another row contradicts the swap? Today it doesn't. With
   `("zh-Hant", "zh-TW")` and the likely row `("zh-TW", "zh-Hans-TW")`, zh-Hant is zh-Hans-TW, so that
   it still meets the catalog that the alias names.
-- Should aliases that only loop together be refused? Today they aren't. With `("sr-BA", "bs-BA")`
-  and `("bs-Cyrl", "sr-Cyrl")`, sr-Cyrl-BA and bs-Cyrl-BA swap names, so a request for sr-Cyrl
-  misses a supported sr-Cyrl-BA. Finding these means trying combinations of rows.
-- Should a row cover every script of a language that has no likely row? Today it only covers tags
-  with no script, so with README.md's example, ca-ES gets es and ca-Latn-ES gets the default.
-- Should a header's weight of 0 rule a locale out? Today it doesn't, so "fr-CA, fr;q=0" gets fr.
-  `choose` would have to take the refused locales too.
-- Should the `_lossy` calls read zh-yue as yue, as BCP 47 does? Today they read it as zh, which is
-  then an `exact` match even if yue is supported.
 
 ## Rules that must always hold
 1. If my first language is supported just as I wrote it, I get it.

@@ -80,6 +80,17 @@ supported ancestors and then the default. A language's main region counts as the
 falls back to de-DE. `choice.supplier(id, catalogs)` looks up one message. NOTES.md has the finer
 rules.
 
+## Limits
+- A chain follows the chosen locale, and doesn't take in the person's other languages.
+- A chain ends at the default, so make your fullest catalog the default. With a default of en-US,
+  someone who's given en-US never falls back to en.
+- Aliases that only loop together are accepted. With `("sr-BA", "bs-BA")` and
+  `("bs-Cyrl", "sr-Cyrl")`, sr-Cyrl-BA and bs-Cyrl-BA swap names.
+- A row for a language with no likely script covers only tags with no script. In the example above,
+  ca-ES gets es but ca-Latn-ES doesn't. A likely row for ca is the cure.
+- `parse_header_lossy` only skips an entry whose weight is 0, so "fr-CA, fr;q=0" can still get fr.
+- The `_lossy` calls read zh-yue as zh.
+
 ## What's proved
 These hold for every call that returns.
 
@@ -87,7 +98,7 @@ These hold for every call that returns.
 - `Tables.new` refuses rows of parents that loop, even through an ordinary parent, and the check for
   that always ends. A loop that it reports is one in the rows that you gave.
 - It refuses a bad tag, and two rows that disagree. Beyond those and a loop of parents, it only
-  refuses a real loop of aliases. It doesn't find every such loop (see NOTES.md).
+  refuses a real loop of aliases. It doesn't find every such loop (see Limits).
 - Accepted tables have all your rows, and no others except copies of likely rows under their new
   names. A likely row that gives a script still gives one, whatever the aliases say.
 - Each locale's parent, and the distance between any two, is the one that your rows and the rules
