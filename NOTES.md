@@ -4,8 +4,8 @@
 - Should `("zh", "zh-Hans")` and `("zh-Hans", "zh-CN")` be accepted together? Today they're refused
   as a loop, zh-CN -> zh-Hans-CN -> zh-CN. Writing `("zh", "zh-CN")` for the first avoids it.
 - Should a tag keep a swapped script when another row contradicts the swap? Today it doesn't. With
-  `("zh-Hant", "zh-TW")` and the likely row `("zh-TW", "zh-Hans-TW")`, zh-Hant is zh-Hans-TW, so that
-  it still meets the catalog that the alias names.
+  `("zh-Hant", "zh-TW")` and the likely row `("zh-TW", "zh-Hans-TW")`, zh-Hant is zh-Hans-TW, so
+  that it still meets the catalog that the alias names.
 
 ## Rules that must always hold
 1. If my first language is supported just as I wrote it, I get it.
@@ -38,13 +38,15 @@
 - An alias that only adds a region, such as `("es", "es-ES")`, doesn't narrow the rows for es. They
   still cover es-MX, and es is still es-ES's parent.
 - An alias that adds a region as well as a script, such as `("zh", "zh-Hans-CN")`, gives way to a
-  region's likely row too. A tag with no region always gets the alias's script.
+  region's likely row too. The bare language always gets the alias's script.
+- Two likely rows that agree once a usual script is added aren't refused. If they disagree without
+  it, neither overrules it.
 - An alias may rename the script or region that a likely row guesses, but never removes it. Nor
   does it take a script from a tag if the likely parts say that its new name is in that script. So
   with `("cmn-Hant", "zh-TW")` and a likely row for zh-TW, cmn-Hant-US stays Traditional.
 - A swap of a script for a region is contradicted by a likely row that gives its new name another
-  script. Without a row that gives one, it's contradicted by a swap from another script to that name.
-  A tag that another alias gives the swapped script keeps it too.
+  script. Without a row that gives one, it's contradicted by a swap from another script to that
+  name. A tag that another alias gives the swapped script keeps it too.
 - The row that a swap implies outranks a row for an old name. If further aliases lead two implied
   rows to one name, and they disagree, neither counts there.
 - The likely parts never fill out `und` alone, since that guess would outrank a real request.

@@ -46,12 +46,12 @@ and try `tmp/demo "zh-HK, en;q=0.5"`.
 | `parents` | `("es-MX", "es-419")`, `("pt-PT", "root")` | Where a locale inherits from, if it isn't itself without the region. |
 | `distances` | `("nb", "da", 8)` | How far the second is for someone who wants the first, and not the other way. A side with no region covers every region. |
 
-Give `likely` rows for each language that's written in several scripts, since that's the only way
-to know that zh-TW and zh differ. Aliases apply before those rows, with one exception. An alias
-from a bare language to the same language with a script, such as `("zh", "zh-Hans")`, only gives its
-usual script. Where a likely row for a tag's language and region gives a script, that row decides.
-An alias that changes the language, such as `("sh", "sr-Latn")`, or whose old name has a region,
-wins over the row.
+Give `likely` rows for each language that's written in several scripts, since they're what says that
+zh-TW and zh differ. Aliases apply before those rows, with one exception. An alias from a bare
+language to the same language with a script, such as `("zh", "zh-Hans")`, only gives its usual
+script. Where a likely row for a tag's language and region gives a script, that row decides. An
+alias that changes the language, such as `("sh", "sr-Latn")`, or whose old name has a region, wins
+over the row.
 
 An alias that swaps a script for a region, such as `("zh-Hant", "zh-TW")`, counts as the likely row
 `("zh-TW", "zh-Hant-TW")`. A tag in that script keeps it, whatever its region and whatever script
@@ -100,7 +100,11 @@ These hold for every call that returns.
 - It refuses a bad tag, and two rows that disagree. Beyond those and a loop of parents, it only
   refuses a real loop of aliases. It doesn't find every such loop (see Limits).
 - Accepted tables have all your rows, and no others except copies of likely rows under their new
-  names. A likely row that gives a script still gives one, whatever the aliases say.
+  names, and the rows that swaps imply. A likely row that gives a script still gives one, whatever
+  the aliases say.
+- An alias that swaps a script for a region implies a row exactly when its new name has no likely
+  row, and no swap from another script. An implied row never displaces a locale's own row, and never
+  makes the likely rows disagree.
 - Each locale's parent, and the distance between any two, is the one that your rows and the rules
   above give.
 - Likely parts never overrule a part that's there. Except in `und` alone, they leave no gap that a
@@ -125,9 +129,11 @@ These hold for every call that returns.
   The proof is for messages of type Int, but the code never reads a message.
 
 **Where the proofs stop.** They take a locale's meaning from the package itself. Reading a tag,
-applying the aliases to tags and rows, and picking among rows of likely parts are only tested. So a
-slip there could give a locale the wrong script, or a row the wrong reach, and leave the proofs
-true. Following aliases isn't proved to end, though it stops at the first repeat.
+applying the aliases to tags and rows, and picking among rows of likely parts are only tested. That
+includes telling which aliases are swaps or give a usual script, letting a region's row overrule
+that script, and keeping a swapped one. So a slip there could give a locale the wrong script, or a
+row the wrong reach, and leave the proofs true. Following aliases isn't proved to end, though it
+stops at the first repeat.
 
 ## What's only tested
 Besides those: reading headers, ties within one request, the order of a locale's several spellings
@@ -138,4 +144,6 @@ include `und` and aliases of any part, locales.tests compares the two: which tab
 every tag is filled out, its ancestors, and each choice with its confidence, reason and chain, under
 generated `Options`. It also compares tables with and without an alias, to check that adding a
 region leaves the other regions alone, and that respelling a script as a region changes no script.
+Other generated tests check that a usual script never overrules a region's row, and that a swap
+counts as a likely row and keeps its readers in their script, in the choice and the chain.
 Tags and headers are tested on examples and on generated ones.

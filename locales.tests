@@ -243,7 +243,7 @@ test "tables that add and swap scripts agree with the model" (
   expect_names(given.without_bad_rows())
 }
 
-test "a region has its likely row's script, and otherwise the one that an alias gives its language" (
+test "a region has its likely row's script, and otherwise its language's usual one" (
   generated: Rows,
   usual: UsualScript,
 ) {

@@ -129,3 +129,9 @@ test "only an alias within one language, from a script alone to a region alone, 
   expect filled(each("cmn-Hant>zh-TW", "und-Hant>und-TW", "zh-Hant-HK>zh-TW"), "", "zh-TW")
     == "zh-TW"
 }
+
+// This is an open question in NOTES.md.
+test "a usual script that's also swapped for a region is a loop" {
+  expect Naming.new(row_list("zh>zh-Hans zh-Hans>zh-CN"), []) fails :alias_loop(_)
+  expect filled("zh>zh-CN zh-Hans>zh-CN", "", "zh") == "zh-Hans-CN"
+}
