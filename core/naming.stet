@@ -96,7 +96,14 @@ fn renamed(aliases: Aliases, swaps: Swaps, rows: [Row]) -> List<Row> {
   keys = Set.of(rows.map(row => row.0))
   others = aliases.without_usual_scripts()
   var filed = List<Row>()
-  for row in rows {
+  for at, row in rows {
+    // Each row so far is under its new names. Without this, the proof needs the longer search.
+    invariant every done in rows[..at] {
+      every name in new_names(aliases, others, done.0) {
+        keys.has(name) or filed.has((name, renamed_guess(aliases, swaps, done)))
+      }
+    }
+
     guess = renamed_guess(aliases, swaps, row)
     filed.push((row.0, guess))
     for name in new_names(aliases, others, row.0) {
