@@ -1,11 +1,7 @@
 # Notes
 
 ## Open questions
-- Should `("zh", "zh-Hans")` and `("zh-Hans", "zh-CN")` be accepted together? Today they're refused
-  as a loop, zh-CN -> zh-Hans-CN -> zh-CN. Writing `("zh", "zh-CN")` for the first avoids it.
-- Should a tag keep a swapped script when another row contradicts the swap? Today it doesn't. With
-  `("zh-Hant", "zh-TW")` and the likely row `("zh-TW", "zh-Hans-TW")`, zh-Hant is zh-Hans-TW, so
-  that it still meets the catalog that the alias names.
+None.
 
 ## Rules that must always hold
 1. If my first language is supported just as I wrote it, I get it.

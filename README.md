@@ -86,6 +86,10 @@ rules.
   someone who's given en-US never falls back to en.
 - Aliases that only loop together are accepted. With `("sr-BA", "bs-BA")` and
   `("bs-Cyrl", "sr-Cyrl")`, sr-Cyrl-BA and bs-Cyrl-BA swap names.
+- `("zh", "zh-Hans")` and `("zh-Hans", "zh-CN")` together are refused as a loop. Write
+  `("zh", "zh-CN")` for the first.
+- A tag loses a swapped script if a row contradicts the swap. With the alias `("zh-Hant", "zh-TW")`
+  and the likely row `("zh-TW", "zh-Hans-TW")`, zh-Hant is zh-Hans-TW.
 - A row for a language with no likely script covers only tags with no script. In the example above,
   ca-ES gets es but ca-Latn-ES doesn't. A likely row for ca is the cure.
 - `parse_header_lossy` only skips an entry whose weight is 0, so "fr-CA, fr;q=0" can still get fr.
