@@ -4,19 +4,28 @@
 None.
 
 ## Rules that must always hold
+Here and below, a plain "chain" is the ordinary one, which `choose` gives.
+
 1. If my first language is supported just as I wrote it, I get it.
 2. I get the nearest supported locale, and the default only when nothing is near enough.
 3. A fallback chain starts with my locale, ends with the default, and never repeats a locale. Between
    them it has my locale's supported fallbacks, nearest first, and nothing else.
 4. Before the final default, I never see another language or script unless the parent table allows
    it.
-5. A parent table with a loop is refused. Tables with no bad tag, conflict or loop are accepted.
-6. Each message comes from the first locale in my chain that has it, and is reported as missing
-   only if none has.
+5. A parent table with a loop is refused. Tables with no bad tag, bad script, conflict or loop are
+   accepted.
+6. Each message comes from the first locale in my chain, ordinary or personal, that has it, and is
+   reported as missing only if none has.
 7. If my likely table says that a region uses a script, an alias that adds a script to the bare
    language never gives that region another.
 8. Unless another row contradicts it, an alias that swaps my script for a region never turns me into
    a reader of another script, in the choice or in the chain before the default.
+9. A message that my ordinary chain finds before the default comes from the same locale in my
+   personal chain, and none that the ordinary chain finds goes missing.
+10. My personal chain starts with my choice, ends with the default, has only supported locales, and
+    repeats none.
+11. Before the default, any locale that my personal chain adds to the ordinary one is in my choice's
+    script, unless a row of scripts allows it.
 
 ## Other rules
 - Tags ignore case, and may use `_` for `-`. `Locale.parse` refuses variants and extensions, as in
@@ -54,7 +63,7 @@ None.
 - As a parent, "root" means none, and so does a tag that's an alias of `und`. A row for "root" only
   covers `und`, so `("en", "root")` and `("root", "en")` aren't a loop.
 - Only a row of parents lets a chain change language or script. A row of distances affects just the
-  choice.
+  choice, and what's in reach for a personal chain.
 - An unknown script may be matched with a known one, at the distance for another region. In a chain
   it counts as a different script.
 - A row gives the whole distance, with nothing added for a region. If several apply, one that names
@@ -62,3 +71,12 @@ None.
 - Within a request, ties go to the higher confidence, then a region that the person also listed (the
   earliest first), the closest relative by parents (the fewest steps up from the request, and then
   down), the person's own region, the language's main region, and the first in the supported list.
+- In a personal chain, ties go the same way, and the default takes part from its own place in the
+  supported list.
+- An added locale's ordinary chain stops at the default, so a personal chain doesn't take its
+  ancestors beyond that. It does go on past an ancestor that fails the script rule.
+- The script rule always starts from the choice's script, even if the choice is in another script
+  than the request, or a row of parents has led the chain into another.
+- `und` isn't a language, so two tags that have neither a language nor a script, once filled out,
+  don't pass the script rule together.
+- In a row of scripts, case is ignored, aliases don't apply, and a repeated row is harmless.
