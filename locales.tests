@@ -28,6 +28,7 @@ fn Rows.refusal(self) -> Fault? {
       :conflict(conflict) => Fault.conflict(conflict.table_name)
       :alias_loop(_) => Fault.alias_loop
       :parent_loop(_) => Fault.parent_loop
+      :bad_script(side) => panic("the model has no script like {side}")
     }
   }
 

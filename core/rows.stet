@@ -6,7 +6,11 @@ import ./tags { Locale }
 pub type Row = (Locale, Locale)
 
 // A loop is listed in order, and ends with the locale that it began with.
-pub type TableError = conflict(Conflict) | alias_loop(List<Locale>) | parent_loop(List<Locale>)
+pub type TableError =
+  | conflict(Conflict)
+  | alias_loop(List<Locale>)
+  | parent_loop(List<Locale>)
+  | bad_script(Text)
 
 // Two rows give different answers for the same key, so keeping either would be a guess.
 pub data Conflict { table_name: Text, key: Text }
@@ -17,6 +21,7 @@ pub TableError is Shown {
       :conflict(conflict) => "two rows of {conflict.table_name} disagree about {conflict.key}"
       :alias_loop(locales) => "the aliases loop: {with_arrows(locales)}"
       :parent_loop(locales) => "the parents loop: {with_arrows(locales)}"
+      :bad_script(side) => "\"{side}\" isn't a script of four ASCII letters"
     }
   }
 }

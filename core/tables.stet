@@ -1,9 +1,10 @@
-// Reads a user's four tables, and puts their rows in one spelling.
+// Reads a user's five tables, and puts their rows in one spelling.
 
 import ./distances { Distance, DistanceRow, Distances, distances_disagree }
 import ./naming { Naming }
 import ./parents { Parents, has_loop, is_loop, reads_alike }
 import ./rows { Row, TableError, disagree }
+import ./scripts { Scripts }
 import ./tags { BadTag, Locale, undetermined }
 
 // Tables that have been checked. Several matchers can be made from one.
@@ -11,6 +12,7 @@ pub type Tables {
   internal readonly naming: Naming,
   internal readonly parents: Parents,
   internal readonly distances: Distances,
+  internal readonly scripts: Scripts,
 }
 
 // Any table may be left out. In an alias, "und" with a script or region stands for any language. In
@@ -19,11 +21,13 @@ pub type Tables {
 // - likely: a locale and its likely parts, as in ("zh-TW", "zh-Hant-TW").
 // - parents: a child and its parent, as in ("es-MX", "es-419"), or "root" if it has none.
 // - distances: what's wanted, what's offered, and how far that is, as in ("ca", "es", 20).
+// - scripts: a script, and another that a personal chain may fall back to, as in ("Arab", "Latn").
 pub fn Tables.new(
   aliases: [(Text, Text)] = [],
   likely: [(Text, Text)] = [],
   parents: [(Text, Text)] = [],
   distances: [(Text, Text, Distance)] = [],
+  scripts: [(Text, Text)] = [],
 ) -> Tables fails BadTag | TableError {
   // Accepted tables have all the given rows and no others, and their parents don't loop.
   claim if succeeds {
@@ -38,7 +42,8 @@ pub fn Tables.new(
       and parse_rows(likely) returns likely_rows
       and Naming.new(alias_rows, likely_rows) returns naming
       and read_parents(naming, parents) returns parent_rows
-      and read_distances(naming, distances) returns distance_rows {
+      and read_distances(naming, distances) returns distance_rows
+      and Scripts.new(scripts) succeeds {
     has_conflict = disagree(parent_rows) or distances_disagree(distance_rows)
     fails == (has_conflict or has_loop(parent_rows))
       and if fails {
@@ -52,7 +57,13 @@ pub fn Tables.new(
   naming = Naming.new(parse_rows(aliases), parse_rows(likely))
   parent_rows = read_parents(naming, parents)
   distance_rows = read_distances(naming, distances)
-  Tables { naming, parents: Parents.new(parent_rows), distances: Distances.new(distance_rows) }
+  script_table = Scripts.new(scripts)
+  Tables {
+    naming,
+    parents: Parents.new(parent_rows),
+    distances: Distances.new(distance_rows),
+    scripts: script_table,
+  }
 }
 
 // Returns the locale under its current name, with every part that the tables can guess.

@@ -85,3 +85,13 @@ test "an alias that adds a region doesn't take a language's rows from its other 
   expect tables.lineage(tag("nb-SJ")) == tag_list("nb-SJ nb da")
   expect tables.distances.between(tag("ca"), tag("es-419"), other_region: 4) == 20
 }
+
+test "a bad side in a row of scripts is refused" {
+  expect Tables.new(scripts: [("ar", "Latn")]) fails :bad_script("ar")
+  expect "{TableError.bad_script("ar")}" == "\"ar\" isn't a script of four ASCII letters"
+}
+
+test "aliases don't rename the scripts in a row of scripts" {
+  tables = Tables.new(aliases: [("und-Qaai", "und-Zinh")], scripts: [("Qaai", "Latn")])
+  expect not tables.scripts.allows(tables.fill_out(tag(each("aa-Qaai", "aa-Zinh"))), tag("fr-Latn"))
+}

@@ -65,6 +65,11 @@ pub fn Locale.parse_all(tags: [Text]) -> List<Locale> fails BadTag {
   tags.map(tag => Locale.parse(tag))
 }
 
+// Reads a script by itself, such as "Latn", in any case.
+internal fn parse_script(word: Str) -> Subtag? {
+  if word.size == 4 and word.bytes.all(c => c.is_letter()) { pack(word, capitals: 1) } else { none }
+}
+
 // Returns the tag's locale, and whether the tag has other subtags too.
 fn read_tag(tag: Str) -> (Locale, Bool)? {
   if tag.equals_no_case_ascii("root") { return (undetermined, false) }
