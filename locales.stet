@@ -23,6 +23,8 @@ pub type Matcher = matcher.Matcher
 pub type Options = matcher.Options
 pub type UnsupportedDefault = matcher.UnsupportedDefault
 pub type Choice = matcher.Choice
+pub type PersonalChoice = matcher.PersonalChoice
+pub type Link = matcher.Link
 pub type Reason = matcher.Reason
 pub type Confidence = profiles.Confidence
 pub type Catalogs<Message> = reports.Catalogs<Message>

@@ -1,5 +1,7 @@
 // Picks the supported locale that's nearest to a person's requests.
 
+part personal
+
 import ./chains { fallback_chain, follows_ancestors, runs_without_repeats }
 import ./distances { Distance }
 import ./parents { reads_alike }

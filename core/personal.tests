@@ -1,0 +1,139 @@
+import ./helpers { tag, tag_list }
+
+fn tables_with(scripts: [(Text, Text)] = [], parents: [(Text, Text)] = []) -> Tables {
+  regional: List<(Text, Text)> = [
+    ("en-AU", "en-001"),
+    ("en-GB", "en-001"),
+    ("es-AR", "es-419"),
+    ("es-MX", "es-419"),
+  ]
+  Tables.new(
+    likely: [
+      ("en", "en-Latn-US"),
+      ("es", "es-Latn-ES"),
+      ("ca", "ca-Latn-ES"),
+      ("fr", "fr-Latn-FR"),
+      ("ar", "ar-Arab-EG"),
+      ("ru", "ru-Cyrl-RU"),
+      ("uk", "uk-Cyrl-UA"),
+      ("zh", "zh-Hans-CN"),
+      ("zh-TW", "zh-Hant-TW"),
+    ],
+    parents: regional + parents,
+    distances: [("ca", "es", 20)],
+    scripts: scripts,
+  )
+}
+
+// The first supported locale is the default.
+fn matcher_for(supported: Str, tables: Tables = tables_with()) -> Matcher {
+  locales = tag_list(supported)
+  Matcher.new(tables, locales, locales[0])
+}
+
+fn Matcher.gives(self, requested: Str) -> Text {
+  @choose_personal(tag_list(requested)).chain.map(link => "{link.locale}").join(" ")
+}
+
+fn link(locale: Str, fit: Confidence, position: Size, distance: Distance) -> Link {
+  Link { locale: tag(locale), confidence: fit, reason: Reason { position, distance } }
+}
+
+test "the chain takes in the person's other languages, until the default would win" {
+  shop = matcher_for("en ca es fr")
+  expect shop.gives("ca es") == "ca es en"
+  expect shop.gives("ca en es") == "ca en"
+  expect shop.gives("ca fr") == "ca fr es en"
+  expect shop.gives("ca") == "ca es en"
+  expect shop.choose(tag_list(each("ca es", "ca en es", "ca fr", "ca"))).chain == tag_list("ca en")
+}
+
+test "if the choice is the default, the chain is the default alone" {
+  expect matcher_for("en ca es fr").gives(each("en es", "ja", "")) == "en"
+  expect matcher_for("en en-GB en-AU").gives("en-US") == "en"
+}
+
+test "each locale says how well it would serve alone" {
+  expect matcher_for("en ca es fr").choose_personal(tag_list("ca fr")) == PersonalChoice {
+    locale: tag("ca"),
+    confidence: :exact,
+    reason: Reason { position: 0, distance: 0 },
+    chain: [
+      link("ca", :exact, position: 0, distance: 0),
+      link("fr", :exact, position: 1, distance: 0),
+      link("es", :low, position: 0, distance: 20),
+      Link { locale: tag("en"), confidence: :no_match, reason: none },
+    ],
+  }
+}
+
+test "a neighbouring region comes before the default and a later language" {
+  expect matcher_for("en en-GB en-AU").choose_personal([tag("en-AU")]).chain == [
+    link("en-AU", :exact, position: 0, distance: 0),
+    link("en-GB", :high, position: 0, distance: 4),
+    link("en", :high, position: 0, distance: 4),
+  ]
+
+  expect matcher_for("en es-MX es-AR fr").gives("es-AR fr") == "es-AR es-MX fr en"
+}
+
+test "each locale is followed by its own ordinary chain" {
+  shop = matcher_for("en ca es-AR es-MX es")
+  expect shop.gives("es-AR") == "es-AR es es-MX en"
+  expect shop.gives("ca es-MX") == "ca es-MX es es-AR en"
+}
+
+test "a default that's a neighbour ends the chain" {
+  supported = tag_list("en es-MX es-AR es fr")
+  expect Matcher.new(tables_with(), supported, tag("es-MX")).gives("es-AR fr") == "es-AR es es-MX"
+}
+
+test "the chain keeps to the choice's script" {
+  shop = matcher_for("en zh zh-TW uk ru fr")
+  expect shop.gives("zh-TW zh") == "zh-TW en"
+  expect shop.gives("uk fr ru") == "uk ru en"
+  expect shop.gives("uk en ru") == "uk en"
+}
+
+test "a row of scripts lets in one more script, for a locale that's in reach" {
+  expect matcher_for("en ar fr ru").gives("ar fr") == "ar en"
+
+  shop = matcher_for("en ar fr ru", tables_with(scripts: [("arab", "LATN"), ("Latn", "Cyrl")]))
+  expect shop.gives(each("ar fr", "ar ru fr")) == "ar fr en"
+  expect shop.gives("ar") == "ar en"
+  expect shop.gives("fr ar") == "fr en"
+  expect shop.choose(tag_list("ar fr")).chain == tag_list("ar en")
+}
+
+test "languages need likely scripts to share a chain" {
+  shop = matcher_for("en ca es-MX es-AR", Tables.new())
+  expect shop.gives("ca es-MX") == "ca en"
+  expect shop.gives("es-AR ca") == "es-AR es-MX en"
+}
+
+test "a row of parents changes the script only in the choice's own chain" {
+  tables = tables_with(parents: [("fr", "ru"), ("ru", "es")])
+  shop = matcher_for("en de-Latn fr ru es uk", tables)
+  expect shop.gives("fr uk") == "fr ru es en"
+
+  // Nobody asked for es, which is only there as an ancestor of fr.
+  expect shop.choose_personal(tag_list("de-Latn fr")).chain == [
+    link("de-Latn", :exact, position: 0, distance: 0),
+    link("fr", :exact, position: 1, distance: 0),
+    Link { locale: tag("es"), confidence: :no_match, reason: none },
+    Link { locale: tag("en"), confidence: :no_match, reason: none },
+  ]
+}
+
+test "an added locale's ordinary chain stops at the default" {
+  expect matcher_for("es-419 fr es-MX es").gives("fr es-MX") == "fr es-MX es-419"
+}
+
+test "the default takes part in a tie from its place in the supported list" {
+  (supported, expected) = each(("ca fr-BE fr-CH", "ca fr-BE fr-CH"), ("ca fr-CH fr-BE", "ca fr-CH"))
+  expect Matcher.new(tables_with(), tag_list(supported), tag("fr-CH")).gives("ca fr-CA") == expected
+}
+
+test "a locale that's supported or requested twice appears once" {
+  expect matcher_for("en es ca es en ca").gives("ca ca es es") == "ca es en"
+}
