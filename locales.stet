@@ -29,6 +29,7 @@ pub type Reason = matcher.Reason
 pub type Confidence = profiles.Confidence
 pub type Catalogs<Message> = reports.Catalogs<Message>
 pub type Source = reports.Source
+pub type PersonalSource = matcher.PersonalSource
 
 // Returns the locales of an Accept-Language header such as "da, en-GB;q=0.8", the most wanted
 // first. It skips "*", entries with a weight of 0, and entries that it can't read.

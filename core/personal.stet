@@ -16,6 +16,23 @@ pub data PersonalChoice {
 // were supported. Those are no_match and none if it's out of reach.
 pub data Link { locale: Locale, confidence: Confidence, reason: Reason? }
 
+// The supplier is none if no locale in the chain has the message.
+pub data PersonalSource { id: Text, supplier: Link? }
+
+// Returns the first link in the chain that has the message, or none if they all lack it.
+pub fn PersonalChoice.supplier<Message>(self, id: Str, catalogs: Catalogs<Message>) -> Link? {
+  @chain.first_where(link => reports.can_supply(link.locale, id, catalogs))
+}
+
+// Returns the supplier of each message, in the order of the ids.
+pub fn PersonalChoice.report<Message>(
+  self,
+  ids: [Text],
+  catalogs: Catalogs<Message>,
+) -> List<PersonalSource> {
+  ids.map(id => PersonalSource { id, supplier: @supplier(id, catalogs) })
+}
+
 // Chooses as `choose` does, but its chain goes on through the person's other languages and regions.
 pub fn Matcher.choose_personal(self, requested: [Locale]) -> PersonalChoice {
   choice = @choose(requested)

@@ -39,6 +39,10 @@ fn link(locale: Str, fit: Confidence, position: Size, distance: Distance) -> Lin
   Link { locale: tag(locale), confidence: fit, reason: Reason { position, distance } }
 }
 
+fn out_of_reach(locale: Str) -> Link {
+  Link { locale: tag(locale), confidence: :no_match, reason: none }
+}
+
 test "the chain takes in the person's other languages, until the default would win" {
   shop = matcher_for("en ca es fr")
   expect shop.gives("ca es") == "ca es en"
@@ -62,8 +66,29 @@ test "each locale says how well it would serve alone" {
       link("ca", :exact, position: 0, distance: 0),
       link("fr", :exact, position: 1, distance: 0),
       link("es", :low, position: 0, distance: 20),
-      Link { locale: tag("en"), confidence: :no_match, reason: none },
+      out_of_reach("en"),
     ],
+  }
+}
+
+test "each message comes with its supplier's confidence, and a missing one has neither" {
+  catalogs = Map.of(
+    [("ca", "a"), ("fr", "a b"), ("es", "b c"), ("en", "a b c d")],
+    ((name, ids)) => { (tag(name), Map.of(ids.words().list(), id => (Text(id), 0))) },
+  )
+
+  choice = matcher_for("en ca es fr").choose_personal(tag_list("ca fr"))
+  sources = choice.report(["a", "b", "c", "d", "e"], catalogs)
+  expect sources == [
+    PersonalSource { id: "a", supplier: link("ca", :exact, position: 0, distance: 0) },
+    PersonalSource { id: "b", supplier: link("fr", :exact, position: 1, distance: 0) },
+    PersonalSource { id: "c", supplier: link("es", :low, position: 0, distance: 20) },
+    PersonalSource { id: "d", supplier: out_of_reach("en") },
+    PersonalSource { id: "e", supplier: none },
+  ]
+
+  for source in sources {
+    expect choice.supplier(source.id, catalogs) == source.supplier
   }
 }
 
@@ -120,8 +145,8 @@ test "a row of parents changes the script only in the choice's own chain" {
   expect shop.choose_personal(tag_list("de-Latn fr")).chain == [
     link("de-Latn", :exact, position: 0, distance: 0),
     link("fr", :exact, position: 1, distance: 0),
-    Link { locale: tag("es"), confidence: :no_match, reason: none },
-    Link { locale: tag("en"), confidence: :no_match, reason: none },
+    out_of_reach("es"),
+    out_of_reach("en"),
   ]
 }
 

@@ -12,7 +12,11 @@ pub data Source { id: Text, supplier: Locale? }
 pub fn supplier<Message>(chain: [Locale], id: Str, catalogs: Catalogs<Message>) -> Locale? {
   claim is_supplier(result, chain, id, catalogs)
 
-  chain.first_where(locale => catalogs.get(locale) is some(catalog) and catalog.has(id))
+  chain.first_where(locale => can_supply(locale, id, catalogs))
+}
+
+pub fn can_supply<Message>(locale: Locale, id: Str, catalogs: Catalogs<Message>) -> Bool {
+  catalogs.get(locale) is some(catalog) and catalog.has(id)
 }
 
 pub fn report<Message>(chain: [Locale], ids: [Text], catalogs: Catalogs<Message>) -> List<Source> {
