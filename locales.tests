@@ -19,6 +19,7 @@ fn Rows.tables(self) -> Tables {
     likely: as_text(@likely),
     parents: as_text(@parents),
     distances: @distances.map(((from, to, distance)) => (from.text(), to.text(), Int(distance))),
+    scripts: @scripts.map(((from, to)) => (Text(from.name), Text(to.name))),
   )
 }
 
@@ -79,17 +80,17 @@ fn expect_names(given: Rows) {
   }
 }
 
+// With no costs, `Options` is left as it is.
+fn as_options(costs: Costs?) -> Options {
+  Costs { other_region, later_request, max_distance } = costs else return Options {}
+  Options { other_region, later_request, max_distance }
+}
+
 // Compares the choice with the model's. It then stops supporting the winner and chooses again,
-// until the default wins, so that ties further down are tried too. With no costs, `Options` is left
-// as it is.
+// until the default wins, so that ties further down are tried too.
 fn expect_choices(given: Rows, offers: [Tag], default_tag: Tag, requests: [Tag], costs: Costs?) {
   built = given.tables()
-  settings = if costs is some(Costs { other_region, later_request, max_distance }) {
-    Options { other_region, later_request, max_distance }
-  } else {
-    Options {}
-  }
-
+  settings = as_options(costs)
   plain = given.model()
   matches = plain.matches(offers, requests, costs else Costs {})
   var supported = copy offers
@@ -131,6 +132,53 @@ test "they agree when every tag is supported" (
   rng.shuffle(edit supported)
   default_tag = supported[rng.below(supported.size)]
   expect_choices(generated.without_bad_rows(), supported, default_tag, requests, costs)
+}
+
+// Compares the personal chain with the model's, and each link with the choice of that locale alone.
+fn expect_personal(given: Rows, offers: [Tag], default_tag: Tag, requests: [Tag], costs: Costs?) {
+  (built, settings, requested) = (given.tables(), as_options(costs), as_locales(requests))
+  chooser = Matcher.new(built, as_locales(offers), default_tag.locale(), settings)
+  (ordinary, personal) = (chooser.choose(requested), chooser.choose_personal(requested))
+  expect (personal.locale, personal.confidence, personal.reason)
+    == (ordinary.locale, ordinary.confidence, ordinary.reason)
+
+  plain = given.model()
+  matches = plain.matches(offers, requests, costs else Costs {})
+  expect personal.chain.map(link => link.locale)
+    == as_locales(plain.personal_chain(offers, matches, default_tag))
+
+  for link in personal.chain {
+    alone = Matcher.new(built, [link.locale], link.locale, settings).choose(requested)
+    expect (link.confidence, link.reason) == (alone.confidence, alone.reason)
+  }
+}
+
+test "each personal chain agrees with the model" (
+  generated: Rows,
+  before: List<Tag>,
+  default_tag: Tag,
+  after: List<Tag>,
+  requests: List<Tag>,
+  costs: Costs?,
+) {
+  supported = before + [default_tag] + after
+  expect_personal(generated.without_bad_rows(), supported, default_tag, requests, costs)
+}
+
+// The seed draws the requests too, since generated ones lean toward a few tags.
+test "personal chains agree when most tags are supported" (
+  generated: Rows,
+  seed: u64,
+  costs: Costs?,
+) {
+  given = generated.without_bad_rows()
+  var rng = random.new(seed), tags = all_tags()
+  for count in 1..=4 {
+    rng.shuffle(edit tags)
+    supported = tags[..tags.size * 2 / 3]
+    requests = List.filled_by(count, _ => tags[rng.below(tags.size)])
+    expect_personal(given, supported, supported[rng.below(supported.size)], requests, costs)
+  }
 }
 
 test "without rows of parents, a chain has one language and one script" (

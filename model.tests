@@ -46,11 +46,15 @@ pub fn Tag.filled_from(self, other: Tag) -> Tag {
   }
 }
 
+// A longer list would nearly always let each script lead to the other.
+pub type ScriptRows = List<(Script, Script)> where it.size <= 2
+
 pub data Rows {
   aliases: List<(Tag, Tag)> = [],
   likely: List<(Tag, Tag)> = [],
   parents: List<(Tag, Tag)> = [],
   distances: List<(Tag, Tag, u8)> = [],
+  scripts: ScriptRows = [],
 }
 
 // Returns the name that the most specific alias changes a tag to, if any changes it.
@@ -149,13 +153,14 @@ data Names { written: Rows, likely: List<(Tag, Tag)> }
 
 // The tables once they've been read. `regional` is as if no alias gave a bare language a script,
 // and `rows` has the parents and distances under current names.
-pub type Model { usual: Names, regional: Names, rows: Rows = Rows {} }
+pub type Model { usual: Names, regional: Names, rows: Rows }
 
 pub fn Rows.model(self) -> Model {
   regional = @without_usual_scripts()
   var model = Model {
     usual: Names { written: self, likely: @current_likely() },
     regional: Names { written: regional, likely: agreed(regional.current_likely()) },
+    rows: Rows { scripts: @scripts },
   }
 
   model.rows.parents = @parents.map(((child, parent)) => {
@@ -263,7 +268,7 @@ fn climbs_forever(parents: [(Tag, Tag)], start: Tag) -> Bool {
 // Most generated tables have a loop or a conflict. This adds their rows one at a time, and returns
 // the good ones, and each table that a bad one would have made.
 pub fn Rows.sift(self) -> (Rows, List<Rows>) {
-  var good = Rows {}, bad = List<Rows>()
+  var good = Rows { scripts: @scripts }, bad = List<Rows>()
   for row in @aliases {
     good.grow_to(Rows { ..good, aliases: good.aliases + [row] }, edit bad)
   }
@@ -389,4 +394,36 @@ pub fn Model.chain(self, supported: [Tag], chosen: Tag, default_tag: Tag) -> Lis
   }
 
   Set.of(found[..found.find(default_tag) else found.size]).into_list() + [default_tag]
+}
+
+fn Model.passes_script_rule(self, chosen: Tag, tag: Tag) -> Bool {
+  (mine, other) = (@fill_out(chosen), @fill_out(tag))
+  if mine.script is none and other.script is none {
+    return mine.language is not none and mine.language == other.language
+  }
+
+  mine.script == other.script
+    or @rows.scripts.any(((from, to)) => mine.script == from and other.script == to)
+}
+
+// Follows the steps that README.md gives. `matches` is what `Model.matches` returns for the
+// supported locales, so its first entry for any of them is the choice among just those.
+pub fn Model.personal_chain(
+  self,
+  supported: [Tag],
+  matches: [Match],
+  default_tag: Tag,
+) -> List<Tag> {
+  chosen = matches.first()?.offer else default_tag
+  if chosen == default_tag { return [default_tag] }
+
+  passing = supported.filter(tag => @passes_script_rule(chosen, tag))
+  var chain = @chain(supported, chosen, default_tag).filter(tag => tag != default_tag)
+  loop {
+    candidates = passing.filter(tag => not chain.has(tag)) + [default_tag]
+    next = matches.first_where(found => candidates.has(found.offer))?.offer else default_tag
+    if next == default_tag { return chain + [default_tag] }
+    chain += @chain(supported, next, default_tag)
+      .filter(tag => tag != default_tag and candidates.has(tag))
+  }
 }
