@@ -1,5 +1,6 @@
 // Lists the supported locales in which to look for a message.
 
+import ./offers { Offers }
 import ./profiles { Profile }
 import ./tables { Tables }
 import ./tags { Locale }
@@ -8,17 +9,17 @@ import ./tags { Locale }
 // of those ancestors, the chain ends there.
 pub fn fallback_chain(
   tables: Tables,
-  offers: [Profile],
+  offers: Offers,
   chosen: Locale,
   default_locale: Locale,
 ) -> List<Locale> {
-  proved require every offer in offers { offer.is_from(tables) }
+  proved require every offer in offers.profiles { offer.is_from(tables) }
   claim runs_without_repeats(result, chosen, default_locale)
   claim every locale in result[..result.size - 1] {
-    locale == chosen or any offer in offers { offer.locale == locale }
+    locale == chosen or any offer in offers.profiles { offer.locale == locale }
   }
 
-  claim follows_ancestors(result, tables, offers, chosen)
+  claim follows_ancestors(result, tables, offers.profiles, chosen)
   claim every locale in result[..result.size - 1] { tables.may_mix(chosen, locale) }
 
   forms = tables.fallbacks(chosen)
@@ -26,24 +27,24 @@ pub fn fallback_chain(
   for done, form in forms {
     invariant candidates.size > 0 and candidates[0] == chosen
     invariant every locale in candidates {
-      locale == chosen or any offer in offers { offer.locale == locale }
+      locale == chosen or any offer in offers.profiles { offer.locale == locale }
     }
 
     invariant every locale in candidates { place(tables, chosen, locale) <= done }
-    invariant every offer in offers {
+    invariant every offer in offers.profiles {
       if place(tables, chosen, offer.locale) <= done { candidates.has(offer.locale) }
     }
 
-    invariant passes_over_none(candidates, tables, offers, chosen)
+    invariant passes_over_none(candidates, tables, offers.profiles, chosen)
 
-    candidates.append(spellings(offers, form))
+    candidates.extend(offers.spellings(form))
   }
 
   prove every locale in candidates { tables.may_mix(chosen, locale) }
 
   chain = ending_with(candidates, default_locale)
   prove every at, link in chain {
-    every offer in offers {
+    every offer in offers.profiles {
       if place(tables, chosen, offer.locale) < place(tables, chosen, link) {
         chain[..at].has(offer.locale)
       }
@@ -55,19 +56,6 @@ pub fn fallback_chain(
   }
 
   chain
-}
-
-// Returns the supported locales that have this canonical form.
-fn spellings(offers: [Profile], canonical: Locale) -> List<Locale> {
-  claim every locale in result {
-    any offer in offers { offer.locale == locale and offer.canonical == canonical }
-  }
-
-  claim every offer in offers {
-    if offer.canonical == canonical { result.has(offer.locale) }
-  }
-
-  offers.filter_map(offer => if offer.canonical == canonical { offer.locale } else { none })
 }
 
 // Returns the candidates that come before `last`, without repeats, and then `last`.

@@ -4,7 +4,7 @@ import ./helpers { sample_tables, tag, tag_list }
 fn chain(supported: Str, chosen: Str) -> Text {
   tables = sample_tables()
   locales = tag_list(supported)
-  offers = locales.map(locale => Profile.new(tables, locale))
+  offers = Offers.new(locales.map(locale => Profile.new(tables, locale)))
   fallback_chain(tables, offers, tag(chosen), locales[locales.size - 1])
     .map(locale => "{locale}")
     .join(" ")
@@ -33,7 +33,7 @@ expect chain("sr sr-Latn en", "sr") == "sr en"
 
 test "a row of parents may change the script" {
   tables = Tables.new(likely: [("sr", "sr-Cyrl-RS")], parents: [("sr-Latn", "sr")])
-  offers = tag_list("en sr sr-Latn").map(locale => Profile.new(tables, locale))
+  offers = Offers.new(tag_list("en sr sr-Latn").map(locale => Profile.new(tables, locale)))
   expect fallback_chain(tables, offers, tag("sr-Latn"), tag("en")) == tag_list("sr-Latn sr en")
 }
 
@@ -60,8 +60,9 @@ test "aliases that name a script by its region don't mix the scripts" {
     ("zh-TW", "zh-Hant-TW"),
   ])
 
-  offers =
+  offers = Offers.new(
     tag_list("zh-CN zh-TW zh-Hans-HK zh-Hant-HK en").map(locale => Profile.new(tables, locale))
+  )
   (chosen, expected) = each(
     ("zh-TW", "zh-TW en"),
     ("zh-Hant-HK", "zh-Hant-HK zh-TW en"),

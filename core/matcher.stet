@@ -4,6 +4,7 @@ part personal
 
 import ./chains { fallback_chain, follows_ancestors, runs_without_repeats }
 import ./distances { Distance }
+import ./offers { Offers }
 import ./parents { reads_alike }
 import ./profiles { Confidence, Profile, confidence, kinship }
 import ./reports { Catalogs, Source }
@@ -25,12 +26,12 @@ pub data Options {
 
 pub type Matcher {
   tables: Tables,
-  offers: List<Profile>,
+  offers: Offers,
   pub readonly default_locale: Locale,
   pub readonly options: Options,
 }
-  claim every offer in @offers { offer.is_from(@tables) }
-  claim any offer in @offers { offer.locale == @default_locale }
+  claim every offer in @offers.profiles { offer.is_from(@tables) }
+  claim any offer in @offers.profiles { offer.locale == @default_locale }
 
 // A default with no messages would leave a visitor with nothing to read.
 pub data UnsupportedDefault { locale: Locale }
@@ -89,19 +90,21 @@ pub fn Matcher.new(
   // The claims of `choose` speak of the matcher's own tables and offers, so those have to be the
   // caller's.
   claim if succeeds { identical(result.tables, old tables) }
-  claim if succeeds { result.offers.map(offer => offer.locale) == supported }
+  claim if succeeds {
+    result.offers.profiles.map(offer => offer.locale) == supported
+  }
 
   claim if succeeds {
     every locale: Locale { result.supports(locale) == supported.has(locale) }
   }
 
   if not supported.has(default_locale) { fail UnsupportedDefault { locale: default_locale } }
-  offers = supported.map(locale => Profile.new(tables, locale))
+  offers = Offers.new(supported.map(locale => Profile.new(tables, locale)))
   Matcher { tables, offers, default_locale, options }
 }
 
 pub fn Matcher.supports(self, locale: Locale) -> Bool {
-  @offers.any(offer => offer.locale == locale)
+  @offers.profiles.any(offer => offer.locale == locale)
 }
 
 // Takes a person's locales, the most wanted first. If two requests do equally well, the earlier
@@ -138,7 +141,7 @@ pub fn Matcher.choose(self, requested: [Locale]) -> Choice {
   }
 
   // On its way to the default it has the choice's supported fallbacks, in order, and nothing else.
-  claim follows_ancestors(result.chain, @tables, @offers, result.locale)
+  claim follows_ancestors(result.chain, @tables, @offers.profiles, result.locale)
 
   winner = @best_candidate(requested)
   locale = winner?.locale else @default_locale
@@ -211,7 +214,7 @@ fn Matcher.nearest(self, locale: Locale, position: Size, named: Map<Locale, Int>
       and found.reason.distance == 0
   }
 
-  claim every offer in @offers {
+  claim every offer in @offers.profiles {
     if @distance(locale, offer.locale) is some(distance) {
       result is some(found) and found.reason.distance <= distance
     }
@@ -219,7 +222,7 @@ fn Matcher.nearest(self, locale: Locale, position: Size, named: Map<Locale, Int>
 
   wanted = Profile.new(@tables, locale)
   var best: (Candidate, Rank)? = none
-  for at, offer in @offers {
+  for at, offer in @offers.profiles {
     invariant if best is some((found, rank)) {
       found.reason.position == position
         and @answers(found, locale)
@@ -227,11 +230,11 @@ fn Matcher.nearest(self, locale: Locale, position: Size, named: Map<Locale, Int>
         and rank.1 == Int(found.confidence)
     }
 
-    invariant every earlier in @offers[..at] {
+    invariant every earlier in @offers.profiles[..at] {
       if earlier.locale == locale { best is some((found, _)) and found.confidence == :exact }
     }
 
-    invariant every earlier in @offers[..at] {
+    invariant every earlier in @offers.profiles[..at] {
       if @distance(locale, earlier.locale) is some(distance) {
         best is some((found, _)) and found.reason.distance <= distance
       }
@@ -301,7 +304,7 @@ pub spec fn Matcher.is_confidence(
 // earlier request has one that would cost the same.
 pub spec fn Matcher.is_unbeaten(self, winner: Reason?, requested: [Locale]) -> Bool {
   every position, wanted in requested {
-    every offer in @offers {
+    every offer in @offers.profiles {
       if @distance(wanted, offer.locale) is some(distance) {
         winner is some(reason)
           and (reason.position * @options.later_request + reason.distance, reason.position)

@@ -83,7 +83,7 @@ fn Matcher.ranked(self, requested: [Locale]) -> List<Candidate> {
   named = @named_regions(requested)
   requests = requested.map(locale => Profile.new(@tables, locale))
   var ranked = List<(Candidate, (i128, Size, Int, TieBreak))>()
-  for offer in @offers {
+  for offer in @offers.profiles {
     reason = @best_reason(requests, offer) else continue
     wanted = requests[reason.position]
     fit = confidence(wanted, offer)
