@@ -37,10 +37,12 @@ pub fn PersonalChoice.report<Message>(
 pub fn Matcher.choose_personal(self, requested: [Locale]) -> PersonalChoice {
   choice = @choose(requested)
   ranked = @ranked(requested)
-  in_reach = Map.of(ranked, found => (found.locale, found))
+  in_reach = Map.of(ranked, found => (found.locale, (found.confidence, found.reason)))
   chain = @personal_chain(choice.chain, ranked).map(locale => {
-    found = in_reach.get(locale)
-    Link { locale, confidence: found?.confidence else :no_match, reason: found?.reason }
+    match in_reach.get(locale) {
+      some((fit, reason)) => Link { locale, confidence: fit, reason }
+      none => Link { locale, confidence: :no_match, reason: none }
+    }
   })
 
   PersonalChoice {
@@ -53,47 +55,53 @@ pub fn Matcher.choose_personal(self, requested: [Locale]) -> PersonalChoice {
 
 // Extends an ordinary chain by each ranked locale that beats the default, and by that locale's own
 // ordinary chain. The script rule applies to both.
-fn Matcher.personal_chain(self, ordinary: [Locale], ranked: [Candidate]) -> List<Locale> {
+fn Matcher.personal_chain(self, ordinary: [Locale], ranked: [Contender]) -> List<Locale> {
   if ordinary[0] == @default_locale { return [@default_locale] }
 
   given = @tables.fill_out(ordinary[0])
   var chain = Set.of(ordinary[..ordinary.size - 1])
   for next in ranked {
     if next.locale == @default_locale { break }
-    if not @can_join(next.locale, chain, given) { continue }
+    if not @tables.scripts.allows(given, next.full) or chain.has(next.locale) { continue }
 
-    for locale in fallback_chain(@tables, @offers, next.locale, @default_locale) {
-      if @can_join(locale, chain, given) { chain.add(locale) }
+    chain.add(next.locale)
+    own = fallback_chain(@tables, @offers, next.locale, @default_locale)
+    for locale in own[1..own.size - 1] {
+      if not chain.has(locale) and @tables.scripts.allows(given, @tables.fill_out(locale)) {
+        chain.add(locale)
+      }
     }
   }
 
   chain.into_list() + [@default_locale]
 }
 
-fn Matcher.can_join(self, locale: Locale, chain: Set<Locale>, given: Locale) -> Bool {
-  locale != @default_locale
-    and not chain.has(locale)
-    and @tables.scripts.allows(given, @tables.fill_out(locale))
+// A supported locale that's in reach, with the request that it answers best.
+type Contender {
+  locale: Locale,
+  full: Locale,
+  confidence: Confidence,
+  reason: Reason,
+  rank: (i128, Size, Int, TieBreak),
 }
 
-// Returns the supported locales that are in reach, each with the request that it answers best. A
-// locale's rank doesn't depend on what else is supported, so among any of them, `choose` would pick
-// the one that comes first here.
-fn Matcher.ranked(self, requested: [Locale]) -> List<Candidate> {
+// Returns the contenders, the best first. A locale's rank doesn't depend on what else is supported,
+// so among any of them, `choose` would pick the one that comes first here.
+fn Matcher.ranked(self, requested: [Locale]) -> List<Contender> {
   named = @named_regions(requested)
   requests = requested.map(locale => Profile.new(@tables, locale))
-  var ranked = List<(Candidate, (i128, Size, Int, TieBreak))>()
+  var ranked = List<Contender>()
   for offer in @offers.profiles {
     reason = @best_reason(requests, offer) else continue
     wanted = requests[reason.position]
     fit = confidence(wanted, offer)
     rank = (@cost(reason), reason.position, Int(fit), @tie_break(wanted, offer, named))
-    ranked.push((Candidate { locale: offer.locale, confidence: fit, reason }, rank))
+    ranked.push(Contender { locale: offer.locale, full: offer.full, confidence: fit, reason, rank })
   }
 
   // The sort is stable, so the order of the supported list breaks the last tie.
-  ranked.sort_by(((_, rank)) => rank)
-  ranked.map(((candidate, _)) => candidate)
+  ranked.sort_by(contender => contender.rank)
+  ranked
 }
 
 // Returns the request for which an offer costs the least, and the earliest if several tie.
