@@ -1,5 +1,6 @@
 // A shop that's translated into a dozen locales, some of them only in part. Give it a visitor's
-// languages, as in "es-MX, pt;q=0.8", and it shows what they would read.
+// languages, as in "es-MX, pt;q=0.8", and it shows what they would read, by the ordinary chain
+// and then by the personal one.
 
 import locales { Catalogs, Locale, Matcher, Tables }
 
@@ -58,6 +59,21 @@ fn show_visit(matcher: Matcher, catalogs: Catalogs<Text>, accept_language: Str) 
   }
 }
 
+fn show_personal_visit(matcher: Matcher, catalogs: Catalogs<Text>, accept_language: Str) {
+  choice = matcher.choose_personal(locales.parse_header_lossy(accept_language))
+  links = choice.chain.map(link => "{link.locale} ({link.confidence.name})")
+  Console.print("personal chain: {links.join(", ")}")
+  for source in choice.report(message_ids, catalogs) {
+    Console.print(match source.supplier {
+      some(link) => {
+        message = catalogs[link.locale][source.id]
+        "{source.id}: {message} (from {link.locale}, {link.confidence.name})"
+      }
+      none => "{source.id} is missing"
+    })
+  }
+}
+
 fn main() -> u8 {
   [argument] = Env.args() else {
     Log.line("give a visitor's languages as one argument, such as \"es-MX, pt;q=0.8\"")
@@ -66,6 +82,9 @@ fn main() -> u8 {
 
   catalogs = shop_catalogs()
   matcher = Matcher.new(shop_tables(), catalogs.keys(), Locale.parse("en"))
-  show_visit(matcher, catalogs, argument.utf8_lossy())
+  accept_language = argument.utf8_lossy()
+  show_visit(matcher, catalogs, accept_language)
+  Console.print("")
+  show_personal_visit(matcher, catalogs, accept_language)
   0
 }
