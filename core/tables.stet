@@ -34,6 +34,7 @@ pub fn Tables.new(
     identical(result.naming, Naming.new(parse_rows(aliases), parse_rows(likely)))
       and result.parents.holds(read_parents(result.naming, parents))
       and result.distances.holds(read_distances(result.naming, distances))
+      and result.scripts.holds(scripts)
       and not has_loop(read_parents(result.naming, parents))
   }
 
