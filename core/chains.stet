@@ -50,7 +50,6 @@ pub fn fallback_chain(
       }
     }
   } by {
-    prove has_all_before(chain[..at], candidates, link)
     spec first = candidates.find(link) else candidates.size
     prove candidates[..first].has(offer.locale)
   }

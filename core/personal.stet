@@ -74,7 +74,6 @@ pub fn Matcher.choose_personal(self, requested: [Locale]) -> PersonalChoice {
     }
   } by {
     if @beats_default(offer.locale, requested) {
-      prove choice.locale != @default_locale
       comes_before_default(self, ranked, requested, offer.locale)
     }
   }
