@@ -79,4 +79,5 @@ Here and below, a plain "chain" is the ordinary one, which `choose` gives.
   than the request, or a row of parents has led the chain into another.
 - `und` isn't a language, so two tags that have neither a language nor a script, once filled out,
   don't pass the script rule together.
-- In a row of scripts, case is ignored, aliases don't apply, and a repeated row is harmless.
+- In a row of scripts, case is ignored, aliases don't apply, and a repeated row is harmless. A bad
+  side is refused as `TableError.bad_script`.

@@ -36,7 +36,44 @@ fn main() {
 ```
 
 demo/main.stet is a shop in a dozen locales. Build it with `stet build demo/main.stet -o tmp/demo`,
-and try `tmp/demo "zh-HK, en;q=0.5"`.
+and try `tmp/demo "es-MX, pt;q=0.8"`. It shows both kinds of chain.
+
+## Which call to use
+`choose` and `choose_personal` give the same locale, confidence and reason. Only their chains
+differ.
+
+- Use `choose` if everyone who's given a locale should see the same page, as when you cache pages by
+  locale, or if a page shouldn't mix related regions or several of the visitor's languages. Its
+  chain, the ordinary one, depends only on the chosen locale.
+- Use `choose_personal` if catalogs have gaps, and visitors should read as much as they can. Its
+  chain tries their other languages and neighbouring regions before the default, and says how well
+  each locale serves them, so a page can flag text that they didn't ask for.
+
+```stet
+import local/locales { Locale, Matcher, Tables }
+
+fn main() {
+  tables = Tables.new(likely: [("ca", "ca-Latn-ES"), ("es", "es-Latn-ES")])
+  (ca, es, en) = (Locale.parse("ca"), Locale.parse("es"), Locale.parse("en"))
+  matcher = Matcher.new(tables, [ca, es, en], default_locale: en)
+
+  choice = matcher.choose_personal(locales.parse_header_lossy("ca, es"))
+  Console.print("{choice.chain.map(link => link.locale)}")  // [ca, es, en]
+
+  catalogs = Map.of_pairs([
+    (es, Map<Text, Text>.of_pairs([("hello", "Hola")])),
+    (en, Map<Text, Text>.of_pairs([("hello", "Hello"), ("bye", "Bye")])),
+  ])
+
+  for source in choice.report(["hello", "bye"], catalogs) {
+    link = source.supplier else continue
+    note: Str = if link.confidence is :low | :no_match { " (not in your languages)" } else { "" }
+
+    // "Hola", and then "Bye (not in your languages)"
+    Console.print("{catalogs[link.locale][source.id]}{note}")
+  }
+}
+```
 
 ## Tables
 | Table | A row | What it says |
@@ -45,6 +82,7 @@ and try `tmp/demo "zh-HK, en;q=0.5"`.
 | `likely` | `("zh-TW", "zh-Hant-TW")` | The parts that a locale leaves out. |
 | `parents` | `("es-MX", "es-419")`, `("pt-PT", "root")` | Where a locale inherits from, if it isn't itself without the region. |
 | `distances` | `("nb", "da", 8)` | How far the second is for someone who wants the first, and not the other way. A side with no region covers every region. |
+| `scripts` | `("Arab", "Latn")` | Someone who's given the first script may fall back to the second, in a personal chain only. A row goes one way, and rows don't join end to end. |
 
 Give `likely` rows for each language that's written in several scripts, since they're what says that
 zh-TW and zh differ. Aliases apply before those rows, with one exception. An alias from a bare
@@ -58,8 +96,8 @@ An alias that swaps a script for a region, such as `("zh-Hant", "zh-TW")`, count
 another alias would add. No row is implied if the new name has its own, or if two such aliases give
 it different scripts, and the tables are still accepted.
 
-`Tables.new` refuses a bad tag, two rows that disagree, a loop of parents, and an alias whose old
-name leads into a loop.
+`Tables.new` refuses a bad tag, a script that isn't four ASCII letters, two rows that disagree, a
+loop of parents, and an alias whose old name leads into a loop.
 
 ## How it chooses
 Requests and supported locales are filled out by the aliases and likely parts. Two that come out the
@@ -80,8 +118,34 @@ supported ancestors and then the default. A language's main region counts as the
 falls back to de-DE. `choice.supplier(id, catalogs)` looks up one message. NOTES.md has the finer
 rules.
 
+## The personal chain
+1. If the choice is the default, the chain is the default alone. Otherwise it starts as the ordinary
+   chain, without the default.
+2. The candidates are the default, and each supported locale that isn't yet in the chain and passes
+   the script rule. The next locale is the one that `choose` would pick among just those.
+3. If that's the default, or nothing is in reach, the default ends the chain. Otherwise that locale
+   is added, then the other candidates in its own ordinary chain, but not the default, and it's back
+   to step 2.
+
+A locale passes the script rule if, once filled out, it has the choice's script, or a row of
+`scripts` leads from the choice's script to its own. Two unknown scripts are the same only within
+one language, and an unknown one differs from a known one. Rows of distances and parents don't make
+a locale pass.
+
+The chain is a list of `Link`s. Each has a locale, with the confidence and reason that `choose`
+would give if it alone were supported, or `no_match` and no reason if it's out of reach. `supplier`
+and `report` give the link that has a message, or none if it's missing.
+
+With hundreds of supported locales, a personal choice costs two to four ordinary ones, and about six
+if nearly all of them join the chain. That's for lines of parents a few steps long, as real ones
+are.
+
 ## Limits
-- A chain follows the chosen locale, and doesn't take in the person's other languages.
+- An ordinary chain follows the chosen locale, and doesn't take in the person's other languages.
+- Languages need likely scripts to share a personal chain. With no likely rows, "ca, es" goes from
+  ca straight to the default.
+- In a personal chain, a regional catalog may lend its local wording to its neighbours, so an
+  Argentine may read es-MX's words, or its prices and addresses if you keep those as messages.
 - A chain ends at the default, so make your fullest catalog the default. With a default of en-US,
   someone who's given en-US never falls back to en.
 - Aliases that only loop together are accepted. With `("sr-BA", "bs-BA")` and
@@ -101,8 +165,9 @@ These hold for every call that returns.
 **Tables**
 - `Tables.new` refuses rows of parents that loop, even through an ordinary parent, and the check for
   that always ends. A loop that it reports is one in the rows that you gave.
-- It refuses a bad tag, and two rows that disagree. Beyond those and a loop of parents, it only
-  refuses a real loop of aliases. It doesn't find every such loop (see Limits).
+- It refuses a bad tag, a script that isn't four ASCII letters, and two rows that disagree. Beyond
+  those and a loop of parents, it only refuses a real loop of aliases. It doesn't find every such
+  loop (see Limits).
 - Accepted tables have all your rows, and no others except copies of likely rows under their new
   names, and the rows that swaps imply. A likely row that gives a script still gives one, whatever
   the aliases say.
@@ -122,7 +187,7 @@ These hold for every call that returns.
   the earlier request. It's `no_match`, and the default, exactly when nothing is in reach.
 - The confidence is the highest that's true of the choice and the request that it answers.
 
-**Chains and reports**
+**Ordinary chains and reports**
 - A chain starts with the choice, ends with the default, has only supported locales, and repeats
   none.
 - Between those two it has only the choice's other spellings, its ancestors and their main regions,
@@ -132,22 +197,39 @@ These hold for every call that returns.
 - A message's supplier is the first locale in the chain that has it, and is none only if none has.
   The proof is for messages of type Int, but the code never reads a message.
 
-**Where the proofs stop.** They take a locale's meaning from the package itself. Reading a tag,
-applying the aliases to tags and rows, and picking among rows of likely parts are only tested. That
-includes telling which aliases are swaps or give a usual script, letting a region's row overrule
-that script, and keeping a swapped one. So a slip there could give a locale the wrong script, or a
-row the wrong reach, and leave the proofs true. Following aliases isn't proved to end, though it
-stops at the first repeat.
+**Personal chains and reports**
+- A personal choice has the ordinary one's locale, confidence and reason.
+- Its chain starts with the choice, ends with the default, has only supported locales, and repeats
+  none.
+- It begins with all that the ordinary chain has before the default. So a message that's found there
+  comes from the same locale, and none that the ordinary chain finds goes missing.
+- Each locale that it adds before the default passes the script rule, by the rows that you gave.
+- It has every supported locale that passes that rule, is in reach, and has a lower total than the
+  default has for any request.
+- Each link's reason is the request that gives its locale the lowest total, the earliest in a tie,
+  and its confidence is the highest that's true of the two. It's `no_match`, with no reason, exactly
+  when the locale is out of reach.
+- A message's supplier is a link of the chain, with the first locale that has it, and is none only
+  if none has. The proofs about messages are for type Int here too.
+
+**Where the proofs stop.** They take a locale's meaning from the package itself. Reading a tag or a
+script, applying the aliases to tags and rows, and picking among rows of likely parts are only
+tested. That includes telling which aliases are swaps or give a usual script, letting a region's row
+overrule that script, and keeping a swapped one. So a slip there could give a locale the wrong
+script, or a row the wrong reach, and leave the proofs true. Following aliases isn't proved to end,
+though it stops at the first repeat.
 
 ## What's only tested
 Besides those: reading headers, ties within one request, the order of a locale's several spellings
-in a chain, and which spellings of the default come before it.
+in a chain, and which spellings of the default come before it. For a personal chain: the order of
+the locales that it adds, which other locales it adds (an added locale's ancestors, or one that ties
+with the default), and that it adds no more. test/cost.stet checks its cost.
 
 model.tests is a plain model that shares no code with the package. On generated tables, which
 include `und` and aliases of any part, locales.tests compares the two: which tables are refused, how
-every tag is filled out, its ancestors, and each choice with its confidence, reason and chain, under
-generated `Options`. It also compares tables with and without an alias, to check that adding a
+every tag is filled out, its ancestors, and each choice with its confidence, reason and both chains,
+under generated `Options`. It also compares tables with and without an alias, to check that adding a
 region leaves the other regions alone, and that respelling a script as a region changes no script.
 Other generated tests check that a usual script never overrules a region's row, and that a swap
-counts as a likely row and keeps its readers in their script, in the choice and the chain.
-Tags and headers are tested on examples and on generated ones.
+counts as a likely row and keeps its readers in their script, in the choice and the chain. Tags and
+headers are tested on examples and on generated ones.
