@@ -1,7 +1,11 @@
 # Notes
 
 ## Open questions
-None.
+- Should the limit on a personal chain also drop locales of the ordinary chain? The ticket "Fewer
+  catalogs to download" drops locales until the chain fits, but that would break rule 9, which it
+  doesn't name. With en, es-AR and es supported and a limit of 2, "es-AR" would get es-AR, en, and
+  lose the messages that its ordinary chain finds in es. For now rule 9 wins, so that gives es-AR,
+  es, en, which is over the limit. If the limit should win, rule 9 needs an exception.
 
 ## Rules that must always hold
 Here and below, a plain "chain" is the ordinary one, which `choose` gives.
@@ -26,6 +30,10 @@ Here and below, a plain "chain" is the ordinary one, which `choose` gives.
     repeats none.
 11. Before the default, any locale that my personal chain adds to the ordinary one is in my choice's
     script, unless a row of scripts allows it.
+12. A shortened chain is the start of the personal chain that I'd have had with no limit, followed
+    by the default.
+13. With no limit, or one that my personal chain is within, nothing is dropped from it. A limit
+    never changes my choice, my ordinary chain, or the confidence and reason of a locale that stays.
 
 ## Other rules
 - Tags ignore case, and may use `_` for `-`. `Locale.parse` refuses variants and extensions, as in
@@ -81,3 +89,5 @@ Here and below, a plain "chain" is the ordinary one, which `choose` gives.
   don't pass the script rule together.
 - In a row of scripts, case is ignored, aliases don't apply, and a repeated row is harmless. A bad
   side is refused as `TableError.bad_script`.
+- A personal chain that's over the limit loses the locale just before the default until it fits, or
+  until it's the ordinary chain (rule 9). A limit of 0 or 1 counts as 2.
