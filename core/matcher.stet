@@ -22,6 +22,10 @@ pub data Options {
 
   // A locale that's farther than this from a request is never chosen for it.
   max_distance: Distance = 50,
+
+  // The most locales that a personal chain should have, counting the choice and the default, or
+  // none for no limit. It never drops a locale of the ordinary chain, so 0 and 1 count as 2.
+  max_personal_chain: Size? = none,
 }
 
 pub type Matcher {

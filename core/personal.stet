@@ -67,7 +67,7 @@ pub fn Matcher.choose_personal(self, requested: [Locale]) -> PersonalChoice {
 
   choice = @choose(requested)
   ranked = @ranked(requested)
-  locales = @personal_chain(choice.chain, ranked)
+  var locales = @personal_chain(choice.chain, ranked)
   prove every offer in @offers.profiles {
     if @passes(choice.locale, offer.locale) and @beats_default(offer.locale, requested) {
       locales.has(offer.locale)
@@ -78,6 +78,11 @@ pub fn Matcher.choose_personal(self, requested: [Locale]) -> PersonalChoice {
     }
   }
 
+  // The ordinary chain stays whole even if it's over the limit, so that its messages aren't lost.
+  if @options.max_personal_chain is some(limit) {
+    shorten(edit locales, max(limit, choice.chain.size))
+  }
+
   chain = as_links(locales, ranked)
   prove chain.map(link => link.locale) == locales
   PersonalChoice {
@@ -86,6 +91,13 @@ pub fn Matcher.choose_personal(self, requested: [Locale]) -> PersonalChoice {
     reason: choice.reason,
     chain,
   }
+}
+
+// Drops locales from just before the default, until the chain has no more than `size`.
+fn shorten(edit chain: List<Locale>, size: Size) {
+  proved require size > 0
+
+  if chain.size > size { chain.remove_range(size - 1, chain.size - 1) }
 }
 
 // Gives each locale its contender's confidence and reason, if it has one.
