@@ -135,6 +135,7 @@ test "they agree when every tag is supported" (
 }
 
 // Compares the personal chain with the model's, and each link with the choice of that locale alone.
+// It then tries every limit, up to one that's longer than the chain.
 fn expect_personal(given: Rows, offers: [Tag], default_tag: Tag, requests: [Tag], costs: Costs?) {
   (built, settings, requested) = (given.tables(), as_options(costs), as_locales(requests))
   chooser = Matcher.new(built, as_locales(offers), default_tag.locale(), settings)
@@ -144,12 +145,22 @@ fn expect_personal(given: Rows, offers: [Tag], default_tag: Tag, requests: [Tag]
 
   plain = given.model()
   matches = plain.matches(offers, requests, costs else Costs {})
-  expect personal.chain.map(link => link.locale)
-    == as_locales(plain.personal_chain(offers, matches, default_tag))
+  whole = plain.personal_chain(offers, matches, default_tag)
+  expect personal.chain.map(link => link.locale) == as_locales(whole)
 
   for link in personal.chain {
     alone = Matcher.new(built, [link.locale], link.locale, settings).choose(requested)
     expect (link.confidence, link.reason) == (alone.confidence, alone.reason)
+  }
+
+  spared = plain.chain(offers, whole[0], default_tag)
+  for limit in 0..=whole.size + 1 {
+    with_limit = Options { ..settings, max_personal_chain: limit }
+    limited = Matcher.new(built, as_locales(offers), default_tag.locale(), with_limit)
+    kept = as_locales(model.shortened(whole, spared, limit))
+    chain = personal.chain.filter(link => kept.has(link.locale))
+    expect limited.choose_personal(requested) == PersonalChoice { ..personal, chain }
+    expect limited.choose(requested) == ordinary
   }
 }
 
