@@ -55,9 +55,9 @@ pub fn Matcher.choose_personal(self, requested: [Locale]) -> PersonalChoice {
   // It only adds to the ordinary chain, just before the default, and within the script rule.
   claim @extends(result.locales(), ordinary.chain)
 
-  // It leaves out no locale that passes the script rule and suits the person better than the
-  // default.
-  claim every offer in @offers.profiles {
+  // With no limit, it leaves out no locale that passes the script rule and suits the person better
+  // than the default. `limit_only_shortens` carries that over to a chain that's within its limit.
+  claim @options.max_personal_chain is not none or every offer in @offers.profiles {
     if @passes(result.locale, offer.locale) and @beats_default(offer.locale, requested) {
       result.locales().has(offer.locale)
     }
@@ -67,7 +67,7 @@ pub fn Matcher.choose_personal(self, requested: [Locale]) -> PersonalChoice {
 
   choice = @choose(requested)
   ranked = @ranked(requested)
-  var locales = @personal_chain(choice.chain, ranked)
+  locales = @personal_chain(choice.chain, ranked)
   prove every offer in @offers.profiles {
     if @passes(choice.locale, offer.locale) and @beats_default(offer.locale, requested) {
       locales.has(offer.locale)
@@ -78,13 +78,14 @@ pub fn Matcher.choose_personal(self, requested: [Locale]) -> PersonalChoice {
     }
   }
 
+  var chain = as_links(locales, ranked)
+  prove chain.map(link => link.locale) == locales
+
   // The ordinary chain stays whole even if it's over the limit, so that its messages aren't lost.
   if @options.max_personal_chain is some(limit) {
-    shorten(edit locales, max(limit, choice.chain.size))
+    shorten(edit chain, max(limit, choice.chain.size))
   }
 
-  chain = as_links(locales, ranked)
-  prove chain.map(link => link.locale) == locales
   PersonalChoice {
     locale: choice.locale,
     confidence: choice.confidence,
@@ -93,9 +94,12 @@ pub fn Matcher.choose_personal(self, requested: [Locale]) -> PersonalChoice {
   }
 }
 
-// Drops locales from just before the default, until the chain has no more than `size`.
-fn shorten(edit chain: List<Locale>, size: Size) {
+// Drops links from just before the default, until the chain has no more than `size`.
+fn shorten(edit chain: List<Link>, size: Size) {
   proved require size > 0
+  claim chain.size == min((old chain).size, size)
+  claim every at in 0..chain.size - 1 { chain[at] == (old chain)[at] }
+  claim chain.last() == (old chain).last()
 
   if chain.size > size { chain.remove_range(size - 1, chain.size - 1) }
 }
@@ -322,6 +326,33 @@ pub proof fn loses_no_message(
     matcher.choose_personal(requested).supplier(id, catalogs) is some(link)
       and (link.locale == locale or locale == matcher.default_locale)
   }
+}
+
+// Compares a matcher that has a limit with the same matcher without it.
+pub proof fn limit_only_shortens(
+  limited: Matcher,
+  free: Matcher,
+  limit: Size,
+  requested: [Locale],
+) {
+  require limited.options.max_personal_chain == limit
+  require identical(free, Matcher {
+    ..limited,
+    options: Options { ..limited.options, max_personal_chain: none },
+  })
+
+  spec ordinary = free.choose(requested)
+  spec whole = free.choose_personal(requested)
+  spec short = limited.choose_personal(requested)
+  claim limited.choose(requested) == ordinary
+  claim if whole.chain.size <= max(limit, 2) { short == whole }
+
+  // A longer chain is cut to the limit, or to the ordinary chain's length if that's more.
+  claim short.chain.size == min(whole.chain.size, max(max(limit, 2), ordinary.chain.size))
+
+  // What's left is its start and then the default, with the same confidences and reasons.
+  claim every at in 0..short.chain.size - 1 { short.chain[at] == whole.chain[at] }
+  claim short.chain.last() == whole.chain.last()
 }
 
 proof fn comes_before_default(
