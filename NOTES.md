@@ -89,5 +89,3 @@ Here and below, a plain "chain" is the ordinary one, which `choose` gives.
   don't pass the script rule together.
 - In a row of scripts, case is ignored, aliases don't apply, and a repeated row is harmless. A bad
   side is refused as `TableError.bad_script`.
-- A personal chain that's over the limit loses the locale just before the default until it fits, or
-  until it's the ordinary chain (rule 9). A limit of 0 or 1 counts as 2.

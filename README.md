@@ -140,6 +140,23 @@ With hundreds of supported locales, a personal choice costs two to four ordinary
 if nearly all of them join the chain. That's for lines of parents a few steps long, as real ones
 are.
 
+### Limiting its length
+A page downloads a catalog for each locale in its chain. To have fewer, give `Matcher.new` an option
+such as `Options { max_personal_chain: 3 }`, which counts the choice and the default. There's no
+limit unless you set one, and 0 or 1 counts as 2.
+
+A longer chain loses the locale just before the default, again and again until it fits, so
+ca, fr, es, en becomes ca, fr, en. That may part an added locale from its ancestors. The rest keep
+their order, confidence and reason. `supplier` and `report` use the shortened chain, so a message
+that a dropped locale supplied comes from the default, or is missing if the default lacks it.
+
+**The limit never drops a locale of the ordinary chain,** since the visitor would lose messages that
+`choose` finds. If the ordinary chain is es-AR, es, en, then so is the personal chain with a limit
+of 2. Allow for a chain that's as long as your longest ordinary one.
+
+The limit never changes the choice, and `choose` ignores it. A personal choice costs about the same
+with a limit as without.
+
 ## Limits
 - An ordinary chain follows the chosen locale, and doesn't take in the person's other languages.
 - Languages need likely scripts to share a personal chain. With no likely rows, "ca, es" goes from
@@ -204,8 +221,11 @@ These hold for every call that returns.
 - It begins with all that the ordinary chain has before the default. So a message that's found there
   comes from the same locale, and none that the ordinary chain finds goes missing.
 - Each locale that it adds before the default passes the script rule, by the rows that you gave.
-- It has every supported locale that passes that rule, is in reach, and has a lower total than the
-  default has for any request.
+- Unless the limit has shortened it, it has every supported locale that passes that rule, is in
+  reach, and has a lower total than the default has for any request.
+- A limit changes nothing in the ordinary choice, or in a personal one whose chain is within it. A
+  longer chain is cut to the limit, or to the ordinary chain's length if that's more. What's left is
+  the start of the chain with no limit and then the default, with the same confidences and reasons.
 - Each link's reason is the request that gives its locale the lowest total, the earliest in a tie,
   and its confidence is the highest that's true of the two. It's `no_match`, with no reason, exactly
   when the locale is out of reach.
@@ -223,13 +243,15 @@ though it stops at the first repeat.
 Besides those: reading headers, ties within one request, the order of a locale's several spellings
 in a chain, and which spellings of the default come before it. For a personal chain: the order of
 the locales that it adds, which other locales it adds (an added locale's ancestors, or one that ties
-with the default), and that it adds no more. test/cost.stet checks its cost.
+with the default), and that it adds no more. test/cost.stet checks its cost, with and without a
+limit.
 
 model.tests is a plain model that shares no code with the package. On generated tables, which
 include `und` and aliases of any part, locales.tests compares the two: which tables are refused, how
 every tag is filled out, its ancestors, and each choice with its confidence, reason and both chains,
-under generated `Options`. It also compares tables with and without an alias, to check that adding a
-region leaves the other regions alone, and that respelling a script as a region changes no script.
-Other generated tests check that a usual script never overrules a region's row, and that a swap
-counts as a likely row and keeps its readers in their script, in the choice and the chain. Tags and
-headers are tested on examples and on generated ones.
+under generated `Options`, and with every limit up to the personal chain's length. It also compares
+tables with and without an alias, to check that adding a region leaves the other regions alone, and
+that respelling a script as a region changes no script. Other generated tests check that a usual
+script never overrules a region's row, and that a swap counts as a likely row and keeps its readers
+in their script, in the choice and the chain. Tags and headers are tested on examples and on
+generated ones.
