@@ -177,31 +177,34 @@ with a limit as without.
 - The `_lossy` calls read zh-yue as zh.
 
 ## What's proved
-These hold for every call that returns.
+These hold for every call that returns. They speak of tags and rows as the package reads them, after
+the aliases and likely parts, and that reading is only tested (see "Where the proofs stop").
 
 **Tables**
-- `Tables.new` refuses rows of parents that loop, even through an ordinary parent, and the check for
-  that always ends. A loop that it reports is one in the rows that you gave.
-- It refuses a bad tag, a script that isn't four ASCII letters, and two rows that disagree. Beyond
-  those and a loop of parents, it only refuses a real loop of aliases. It doesn't find every such
-  loop (see Limits).
-- Accepted tables have all your rows, and no others except copies of likely rows under their new
-  names, and the rows that swaps imply. A likely row that gives a script still gives one, whatever
-  the aliases say.
-- An alias that swaps a script for a region implies a row exactly when its new name has no likely
-  row, and no swap from another script. An implied row never displaces a locale's own row, and never
-  makes the likely rows disagree.
+- `Tables.new` refuses rows of parents that loop, even through a step that only drops a region. The
+  check always ends, and a loop that it reports is really in your rows.
+- It refuses a bad tag, a script that isn't four ASCII letters, and two rows that disagree once the
+  aliases have renamed them. The only other thing that it refuses is a real loop of aliases, though
+  it doesn't find every one (see Limits).
+- Accepted tables have all your rows. The only ones added are copies of likely rows under their new
+  names, and the rows that swaps imply. A swap is an alias from a script to a region within one
+  language, such as `("zh-Hant", "zh-TW")`.
+- A swap implies a likely row exactly when its new name has no row of its own, and no swap from
+  another script. An implied row never displaces a locale's own row, or gets the tables refused for
+  likely rows that disagree.
 - Each locale's parent, and the distance between any two, is the one that your rows and the rules
   above give.
-- Likely parts never overrule a part that's there. Except in `und` alone, they leave no gap that a
-  row for the result could fill.
+- A likely row only fills gaps, and never overrules a part that the aliases left in a tag. Except in
+  `und` alone, no gap is left that a row could fill.
+- A likely row that gives a script still gives one after the aliases, though they may change which.
 
 **Choices**
 - A matcher keeps the tables, supported locales, default and options that you gave it. It's refused
   only if the default isn't supported.
 - If the first request is supported just as it's written, it's chosen, with the confidence `exact`.
-- The choice is supported, no locale in reach of a request has a lower total, and equal totals go to
-  the earlier request. It's `no_match`, and the default, exactly when nothing is in reach.
+- The choice is supported, and no locale in reach has a lower total (its distance, plus what's added
+  for a later request). Equal totals go to the earlier request.
+- The confidence is `no_match` exactly when nothing is in reach, and the choice is then the default.
 - The confidence is the highest that's true of the choice and the request that it answers.
 
 **Ordinary chains and reports**
@@ -210,9 +213,9 @@ These hold for every call that returns.
 - Between those two it has only the choice's other spellings, its ancestors and their main regions,
   nearest first. It skips none that's supported and nearer than the default.
 - Before the default, each locale in a chain has the choice's language and script, or those that a
-  row of parents leads to from the choice or its ancestors.
+  row of parents leads to from the choice or its ancestors. Two unknown scripts count as the same,
+  so with no likely rows, zh-TW falls back to zh.
 - A message's supplier is the first locale in the chain that has it, and is none only if none has.
-  The proof is for messages of type Int, but the code never reads a message.
 
 **Personal chains and reports**
 - A personal choice has the ordinary one's locale, confidence and reason.
@@ -229,15 +232,17 @@ These hold for every call that returns.
 - Each link's reason is the request that gives its locale the lowest total, the earliest in a tie,
   and its confidence is the highest that's true of the two. It's `no_match`, with no reason, exactly
   when the locale is out of reach.
-- A message's supplier is a link of the chain, with the first locale that has it, and is none only
-  if none has. The proofs about messages are for type Int here too.
+- A message's supplier is the first link whose locale has it, and is none only if none has.
 
-**Where the proofs stop.** They take a locale's meaning from the package itself. Reading a tag or a
-script, applying the aliases to tags and rows, and picking among rows of likely parts are only
-tested. That includes telling which aliases are swaps or give a usual script, letting a region's row
-overrule that script, and keeping a swapped one. So a slip there could give a locale the wrong
-script, or a row the wrong reach, and leave the proofs true. Following aliases isn't proved to end,
-though it stops at the first repeat.
+**Where the proofs stop**
+- Working out what a tag or a row means is only tested. That's reading it, applying the aliases
+  (including swaps and usual scripts), and picking among likely rows. A slip there could give a
+  locale the wrong script, or have a row cover the wrong locales, and leave the proofs true.
+- So it isn't proved that a visitor keeps the script that they wrote, that a region keeps its likely
+  script, or that rows which agree as you wrote them are accepted. Some combinations of aliases
+  break each of those today, and REVIEWS.md has examples.
+- Following aliases isn't proved to end, though it stops at the first repeat.
+- The proofs about messages use messages of type Int, but the code never reads a message.
 
 ## What's only tested
 Besides those: reading headers, ties within one request, the order of a locale's several spellings
