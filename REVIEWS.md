@@ -71,3 +71,65 @@ The limits that the owner has already settled act as README.md says. Those that 
 "fr-CA, fr;q=0" falls back to fr, zh-yue gets zh even if yue is supported, a default of en-US never
 falls back to en, ca-Latn-ES misses a row for ca, es-AR may read es-MX's messages, and a swap that a
 row contradicts, or aliases that only loop together, are accepted without a word.
+
+## 2027-01-06, at fefb40f
+Two more bugs, both where a row of parents or distances covers locales that it doesn't name. They
+were seen as above, with the same default, and the numbers carry on from that review.
+
+**What was tried**
+- 46,656 tables with one alias and one row each of parents and distances, checked that a row covers
+  its own tag and no other region. Only aliases that drop a region failed that, which is bug 4.
+- Rows for `und` and "root" beside likely rows and aliases for them, which gave bug 5.
+- 30,000 tables with no aliases, many ties and varied options and limits, against a new model of the
+  rules in Python. Each was tried again with its rows shuffled, repeated and respelled with old
+  names. Every refusal, choice, chain, link and report agreed.
+- ICU 72's aliases, likely parts and parents, with 804 locales supported. Each fills out as in ICU
+  and has ICU's parents in its chain, in the same order but for item 13.
+- Size. 250,000 rows of distances load in 0.3 s. Both reports of 100,000 messages, one over a chain
+  of 51, take 0.13 s together.
+
+### Bug 4: an alias that drops a region spreads that region's rows over the whole language
+- **Input:** the alias `("pt-BR", "pt")`, the likely row `("pt", "pt-Latn-BR")`, the parent row
+  `("pt-AO", "pt-PT")` and the distance `("pt-BR", "pt-PT", 10)`. en, pt and pt-PT are supported.
+  The request is pt-AO.
+- **Right answer:** pt-PT at distance 4, as it is without the alias. Neither the alias nor the
+  distance names Angola, and by README.md it's a side with no region that covers every region.
+- **What it did:** it chose pt, the Brazilian catalog, with the chain pt, en.
+- **Also, another language wins:** with the alias `("en-US", "en")`, the likely row
+  `("en", "en-Latn-US")` and the distance `("en-AU", "en-US", 10)`, and en, en-GB and fr supported,
+  "en-AU, fr" gets fr and not en-GB.
+- **Also, a chain changes script:** take the alias `("zh-HK", "zh-Hant")`, the likely rows
+  `("zh", "zh-Hans-CN")`, `("zh-TW", "zh-Hant-TW")` and `("zh-HK", "zh-Hant-HK")`, and the parent row
+  `("zh-HK", "zh-CN")`, with en, zh-CN and zh-TW supported. zh-TW's chain is zh-TW, zh-CN, en, and
+  not zh-TW, en. The parent table allowed Simplified only for Hong Kong (rule 4).
+
+### Bug 5: a row for `und` is applied to visitors who did name a language
+- **Input:** the likely rows `("und", "en-Latn-US")` and `("en", "en-Latn-US")`, and the distance
+  `("und-Latn", "en", 40)`. en and fr are supported. The requests are "en-GB, fr".
+- **Right answer:** en, as `high` at distance 4, as it is without the likely row for `und`. The
+  comment on `Tables.new` says that outside the aliases, `und` "only stands for a tag that names no
+  language".
+- **What it did:** it chose fr.
+- **Also:** with those likely rows and the distance `("und-CH", "de", 3)`, and en and de supported,
+  en-CH gets de and not en. With the parent row `("und-CH", "de")` instead, and en-CH supported too,
+  its chain is en-CH, de, en (rule 4).
+
+### For the owner to decide
+9. **A language that the visitor listed can be flagged as not theirs.** With the distance
+   `("nb", "da", 8)`, "nb-NO, nb, da" gets da as `low`, which README.md's example prints as "not in
+   your languages".
+10. **The bare language that a browser adds counts as a request.** With that distance, and en and da
+    supported, "nb, en" gets en, but "nb-NO, nb, en" gets da, which the visitor never listed.
+11. **A row of parents doesn't put the parent in reach.** With only `("nb", "no")`, and en and no
+    supported, nb gets en as `no_match`. It needs a row of distances too.
+12. **A limit can be spent on one language.** With likely rows, en, es-AR, es-MX, es-CO and fr
+    supported and a limit of 4, "es-AR, fr" keeps es-MX and es-CO, and drops fr.
+13. **A chain depends on how a catalog is spelled.** With the likely row `("ca", "ca-Latn-ES")` and
+    the parent row `("ca-ES", "es")`, a request for ca-ES falls back to es if the catalog is named
+    ca-ES, but not if it's named ca. And two spellings come in the supported list's order, so
+    sr-Cyrl-BA may read sr before sr-Cyrl.
+14. **Two more natural tables are refused as loops,** and README.md's limits name neither. One is
+    the alias `("zh", "zh-CN")`, which it recommends, with `("zh-CN", "zh-Hans")`. The other is the
+    alias `("en-GB", "en")` with CLDR's parent row `("en-GB", "en-001")`, which may be part of bug 4.
+15. **"root" as a parent doesn't keep a relative out of a personal chain.** With
+    `("pt-PT", "root")`, pt-PT's personal chain is still pt-PT, pt, en.
