@@ -1,7 +1,7 @@
 // Tries the whole package on generated tables, against the model in model.tests.
 
 import random
-import ./model { Costs, Fault, Language, Region, Rows, Script, Tag }
+import ./model { Costs, Fault, Language, Region, Rows, Script, Tag, all_tags, or_none }
 
 fn Tag.locale(self) -> Locale {
   Locale.parse(@text()) catch e { panic("{e}") }
@@ -53,19 +53,6 @@ fn expect_refusals(generated: Rows) {
     }
   }
 }
-
-fn all_tags() -> List<Tag> {
-  var all = List<Tag>()
-  for language in or_none(Language.all) {
-    for script in or_none(Script.all) {
-      for region in or_none(Region.all) { all.push(Tag { language, script, region }) }
-    }
-  }
-
-  all
-}
-
-fn or_none<T: Plain>(parts: [T]) -> List<T?> { parts.map(part => some(part)) + [none] }
 
 test "every tag is filled out, and has its ancestors, as in the model" (generated: Rows) {
   expect_names(generated.without_bad_rows())

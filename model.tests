@@ -16,6 +16,19 @@ pub fn Tag.text(self) -> Text {
   "{@language?.name else "und"}{script}{region}"
 }
 
+pub fn all_tags() -> List<Tag> {
+  var all = List<Tag>()
+  for language in or_none(Language.all) {
+    for script in or_none(Script.all) {
+      for region in or_none(Region.all) { all.push(Tag { language, script, region }) }
+    }
+  }
+
+  all
+}
+
+pub fn or_none<T: Plain>(parts: [T]) -> List<T?> { parts.map(part => some(part)) + [none] }
+
 fn Tag.without_region(self) -> Tag { Tag { ..self, region: none } }
 
 // Whether the tag has each part that a row's key names.
@@ -151,27 +164,45 @@ fn giving_way_to(others: [(Tag, Tag)], rows: [(Tag, Tag)]) -> List<(Tag, Tag)> {
 // Some rows as they were written, and their likely parts under current names.
 data Names { written: Rows, likely: List<(Tag, Tag)> }
 
-// The tables once they've been read. `regional` is as if no alias gave a bare language a script,
-// and `rows` has the parents and distances under current names.
-pub type Model { usual: Names, regional: Names, rows: Rows }
+// The ways to read a tag. `regional` is as if no alias gave a bare language a script.
+data Reader { usual: Names, regional: Names }
 
-pub fn Rows.model(self) -> Model {
+fn Rows.reader(self) -> Reader {
   regional = @without_usual_scripts()
-  var model = Model {
+  Reader {
     usual: Names { written: self, likely: @current_likely() },
     regional: Names { written: regional, likely: agreed(regional.current_likely()) },
-    rows: Rows { scripts: @scripts },
   }
-
-  model.rows.parents = @parents.map(((child, parent)) => {
-    (model.side(child), if parent == und { und } else { model.side(parent) })
-  })
-
-  model.rows.distances =
-    @distances.map(((from, to, distance)) => { (model.side(from), model.side(to), distance) })
-
-  model
 }
+
+// Returns the parents and distances under current names, and the scripts.
+fn Reader.current_rows(self) -> Rows {
+  written = @usual.written
+  Rows {
+    parents: written.parents.map(((child, parent)) => {
+      (@side(child), if parent == und { und } else { @side(parent) })
+    }),
+    distances: written.distances.map(((from, to, distance)) => (@side(from), @side(to), distance)),
+    scripts: written.scripts,
+  }
+}
+
+// The tables once they've been read. There are few tags and reading one is slow, so each is read
+// just once.
+pub type Model { filled_out: Map<Tag, Tag>, with_scripts: Map<Tag, Tag>, rows: Rows }
+
+pub fn Rows.model(self) -> Model {
+  reader = @reader()
+  Model {
+    filled_out: Map.of(all_tags(), tag => (tag, reader.fill_out(tag))),
+    with_scripts: Map.of(all_tags(), tag => (tag, reader.with_script(tag))),
+    rows: reader.current_rows(),
+  }
+}
+
+pub fn Model.fill_out(self, tag: Tag) -> Tag { @filled_out[tag] }
+
+fn Model.with_script(self, tag: Tag) -> Tag { @with_scripts[tag] }
 
 fn agreed(rows: [(Tag, Tag)]) -> List<(Tag, Tag)> {
   rows.filter(row => rows.all(other => other.0 != row.0 or other.1 == row.1))
@@ -179,7 +210,7 @@ fn agreed(rows: [(Tag, Tag)]) -> List<(Tag, Tag)> {
 
 // The usual script has no say where a likely row for a tag's language and region gives one, or the
 // tag keeps its own.
-fn Model.names_for(self, tag: Tag) -> read Names {
+fn Reader.names_for(self, tag: Tag) -> read Names {
   region = @regional.written.current(tag).region
   home = Tag { language: @regional.fill_out(tag).language, region }
   has_row = @regional.likely.any(((key, guess)) => key == home and guess.script is not none)
@@ -187,7 +218,7 @@ fn Model.names_for(self, tag: Tag) -> read Names {
   if (region is not none and has_row) or keeps_script { @regional } else { @usual }
 }
 
-pub fn Model.fill_out(self, tag: Tag) -> Tag { @names_for(tag).fill_out(tag) }
+fn Reader.fill_out(self, tag: Tag) -> Tag { @names_for(tag).fill_out(tag) }
 
 // A tag also keeps a script that the aliases drop, if the new name of its language and script
 // implies it.
@@ -212,12 +243,12 @@ fn Names.guess_parts(self, start: Tag) -> Tag {
 }
 
 // A tag under its current name, with its language and script filled in but not its region.
-fn Model.with_script(self, tag: Tag) -> Tag {
+fn Reader.with_script(self, tag: Tag) -> Tag {
   Tag { ..@fill_out(tag), region: @names_for(tag).written.current(tag).region }
 }
 
 // A side of a row has no region if it had none under some name in its final language and script.
-fn Model.side(self, written: Tag) -> Tag {
+fn Reader.side(self, written: Tag) -> Tag {
   tag = @with_script(written)
   names = @names_for(written).written.names(written)
   is_general = names.any(name => name.language == tag.language and tag.without_region().fits(name))
@@ -241,12 +272,13 @@ pub type Fault = conflict(Text) | alias_loop | parent_loop
 
 // Returns every reason to refuse the rows.
 pub fn Rows.faults(self) -> List<Fault> {
-  current = @model()
-  parents = current.rows.parents
-  distances = current.rows.distances.map(((from, to, distance)) => ((from, to), distance))
+  reader = @reader()
+  current = reader.current_rows()
+  parents = current.parents
+  distances = current.distances.map(((from, to, distance)) => ((from, to), distance))
   var faults = List<Fault>()
   if disagree(@aliases) { faults.push(:conflict("aliases")) }
-  if disagree(current.usual.likely) { faults.push(:conflict("likely")) }
+  if disagree(reader.usual.likely) { faults.push(:conflict("likely")) }
   if disagree(parents) { faults.push(:conflict("parents")) }
   if disagree(distances) { faults.push(:conflict("distances")) }
   if @aliases.any(((key, _)) => @renamed(@current(key)) is not none) { faults.push(:alias_loop) }
