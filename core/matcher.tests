@@ -155,3 +155,20 @@ test "such an alias outranks the language's usual script" {
   expect outcome(tables, "en zh-Hans zh-TW", "zh-Hant-HK") == "high [zh-TW, en]"
   expect outcome(tables, "en zh-Hans zh-TW", "zh-SG") == "high [zh-Hans, en]"
 }
+
+test "a script that an alias only respells isn't replaced by a further alias" {
+  tables = naming_tables("zh-Hans>zh zh-HK>zh-Hant", "zh>zh-Hans-CN zh-HK>zh-Hant-HK")
+  expect outcome(tables, "en zh zh-Hant", "zh-Hans-HK") == "equivalent [zh, en]"
+  expect outcome(tables, "en zh zh-Hant", "zh-HK") == "equivalent [zh-Hant, en]"
+
+  matcher = Matcher.new(tables, tag_list("en zh zh-Hant zh-Hans-HK"), tag("en"))
+  chain = tag_list(each("zh-Hans-HK zh en", "zh-Hant en"))
+  expect matcher.choose([chain[0]]).chain == chain
+  expect matcher.choose_personal([chain[0]]).chain.map(link => link.locale) == chain
+}
+
+test "a reader of Cyrillic in Montenegro isn't given Latin" {
+  tables = naming_tables("sr-Cyrl>sr sr-ME>sr-Latn", "sr>sr-Cyrl-RS")
+  expect outcome(tables, "en sr sr-Latn", "sr-Cyrl-ME") == "equivalent [sr, en]"
+  expect outcome(tables, "en sr sr-Latn", "sr-ME") == "equivalent [sr-Latn, en]"
+}
