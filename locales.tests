@@ -389,3 +389,37 @@ test "such an alias counts as a likely row for its region" (
     expect implied.fill_out(locale) == written.fill_out(locale)
   }
 }
+
+// Adds each alias that leaves the tables good, so that no other row has to give way to one.
+fn Rows.with_good_aliases(self, aliases: [(Tag, Tag)]) -> Rows {
+  var good = @without_bad_rows()
+  for alias in aliases {
+    larger = Rows { ..good, aliases: good.aliases + [alias] }
+    if larger.refusal() is none { good = larger }
+  }
+
+  good
+}
+
+// An alias from a language and script to a name with no script, as from zh-Hans to zh.
+data Respelling { language: Language, script: Script, new_language: Language, region: Region? }
+
+test "no further alias takes a script that one drops because its new name implies it" (
+  generated: Rows,
+  respelling: Respelling,
+  main_region: Region?,
+) {
+  Respelling { language, script, new_language, region } = respelling
+  (old_name, new_name) = (Tag { language, script }, Tag { language: new_language, region })
+
+  // An alias that names the script is free to change it.
+  others = generated.aliases.filter(((key, _)) => key.script != script)
+  row = (new_name, Tag { ..new_name, script, region: region else main_region })
+  likely = [row] + generated.likely.filter(((key, _)) => key != new_name)
+
+  built = Rows { aliases: [(old_name, new_name)], likely }.with_good_aliases(others).tables()
+  for my_region in or_none(Region.all) {
+    mine = Tag { ..old_name, region: my_region }.locale()
+    expect built.fill_out(mine).script == mine.script
+  }
+}
