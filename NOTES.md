@@ -34,6 +34,8 @@ Here and below, a plain "chain" is the ordinary one, which `choose` gives.
     by the default.
 13. With no limit, or one that my personal chain is within, nothing is dropped from it. A limit
     never changes my choice, my ordinary chain, or the confidence and reason of a locale that stays.
+14. If an alias only drops my script because its new name implies it, no further alias that adds a
+    script makes me a reader of another.
 
 ## Other rules
 - Tags ignore case, and may use `_` for `-`. `Locale.parse` refuses variants and extensions, as in
@@ -57,6 +59,8 @@ Here and below, a plain "chain" is the ordinary one, which `choose` gives.
 - An alias may rename the script or region that a likely row guesses, but never removes it. Nor
   does it take a script from a tag if the likely parts say that its new name is in that script. So
   with `("cmn-Hant", "zh-TW")` and a likely row for zh-TW, cmn-Hant-US stays Traditional.
+- That's the alias's new name, or any that it leads to, and not the tag's. The script may have come
+  from an earlier alias. Further aliases still rename the tag's language and region.
 - A swap of a script for a region is contradicted by a likely row that gives its new name another
   script. Without a row that gives one, it's contradicted by a swap from another script to that
   name. A tag that another alias gives the swapped script keeps it too.

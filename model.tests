@@ -70,14 +70,19 @@ pub data Rows {
   scripts: ScriptRows = [],
 }
 
-// Returns the name that the most specific alias changes a tag to, if any changes it.
-fn Rows.renamed(self, tag: Tag) -> Tag? {
+fn Tag.renamed_by(self, alias: (Tag, Tag)) -> Tag {
+  @without_parts_of(alias.0).filled_from(alias.1)
+}
+
+// Returns the most specific alias that changes a tag, if any does.
+fn Rows.alias_for(self, tag: Tag) -> (Tag, Tag)? {
   @aliases
     .filter(((key, _)) => tag.fits(key) and (key != und or tag == und))
     .sorted_by(((key, _)) => key.vagueness())
-    .map(((key, name)) => tag.without_parts_of(key).filled_from(name))
-    .first_where(name => name != tag)
+    .first_where(alias => tag.renamed_by(alias) != tag)
 }
+
+fn Rows.renamed(self, tag: Tag) -> Tag? { tag.renamed_by(try @alias_for(tag)) }
 
 // Returns a tag and its new names. The last can only be renamed again if the aliases loop.
 fn Rows.names(self, tag: Tag) -> List<Tag> {
@@ -119,25 +124,41 @@ fn Rows.is_swapped(self, tag: Tag) -> Bool {
   if agreed(given).is_empty() { agreed(@swaps()).has(said) } else { given.has(said) }
 }
 
-// Returns the swapped script that a tag would lose on the way to its current name, or else und.
-fn Rows.swapped_script(self, tag: Tag) -> Tag {
+// Returns each of a tag's names whose script the next name lacks.
+fn Rows.losing_script(self, tag: Tag) -> List<Tag> {
   names = @names(tag)
-  for at, name in names {
-    if names.get(at + 1) is some(next) and next.script is none and @is_swapped(name) {
-      return Tag { script: name.script }
-    }
-  }
-
-  und
+  names[..names.size - 1].filter(name => name.script is not none and @renamed(name)?.script is none)
 }
 
-// A tag under its current name, in any script of its own that was swapped.
-fn Rows.respelled(self, tag: Tag) -> Tag { @swapped_script(tag).filled_from(@current(tag)) }
+// Whether these likely rows put the new name of the alias that drops a tag's script in that script,
+// or else a new name of the tag's language and script.
+fn Rows.is_implied(self, tag: Tag, likely: [(Tag, Tag)]) -> Bool {
+  (key, name) = @alias_for(tag) else return false
+  new_name = Tag { language: tag.language }.renamed_by((key, name))
+  (@names(new_name) + @names(tag.without_region())).any(
+    other => other.script is none and guess_parts(likely, other).script == tag.script
+  )
+}
 
-fn Rows.under_current_names(self, likely: [(Tag, Tag)]) -> List<(Tag, Tag)> {
+// A tag under its current name, in the first script that it lost to a swap, or to a name that
+// implies it. With no rows to say what's implied, it's in the first that it lost at all.
+fn Rows.respelled(self, tag: Tag, implying: List<(Tag, Tag)>?) -> Tag {
+  kept = @losing_script(tag).first_where(name => {
+    likely = implying else return true
+    @is_swapped(name) or @is_implied(name, likely)
+  })
+
+  Tag { script: kept?.script }.filled_from(@current(tag))
+}
+
+fn Rows.under_current_names(
+  self,
+  likely: [(Tag, Tag)],
+  implying: List<(Tag, Tag)>?,
+) -> List<(Tag, Tag)> {
   own = likely.map(((key, guess)) => {
     kept = Tag { script: guess.script, region: guess.without_parts_of(key).region }
-    (key, @respelled(guess).filled_from(kept))
+    (key, @respelled(guess, implying).filled_from(kept))
   })
 
   regional = @without_usual_scripts()
@@ -151,28 +172,31 @@ fn Rows.under_current_names(self, likely: [(Tag, Tag)]) -> List<(Tag, Tag)> {
   own + giving_way_to(own, inherited)
 }
 
-fn Rows.current_likely(self) -> List<(Tag, Tag)> {
+fn Rows.current_likely(self, implying: List<(Tag, Tag)>?) -> List<(Tag, Tag)> {
   said = giving_way_to(@likely, agreed(@swaps()))
-  implied = giving_way_to(@likely, agreed(@under_current_names(said)))
-  implied + giving_way_to(implied, @under_current_names(@likely))
+  implied = giving_way_to(@likely, agreed(@under_current_names(said, implying)))
+  implied + giving_way_to(implied, @under_current_names(@likely, implying))
 }
 
 fn giving_way_to(others: [(Tag, Tag)], rows: [(Tag, Tag)]) -> List<(Tag, Tag)> {
   rows.filter(row => not others.any(other => other.0 == row.0))
 }
 
-// Some rows as they were written, and their likely parts under current names.
-data Names { written: Rows, likely: List<(Tag, Tag)> }
+// Some rows as they were written, and their likely parts under current names. In `implying`, no
+// alias has taken a script from a guess.
+data Names { written: Rows, implying: List<(Tag, Tag)>, likely: List<(Tag, Tag)> }
+
+fn Names.new(written: Rows) -> Names {
+  implying = agreed(written.current_likely(none))
+  Names { written, implying, likely: written.current_likely(implying) }
+}
 
 // The ways to read a tag. `regional` is as if no alias gave a bare language a script.
 data Reader { usual: Names, regional: Names }
 
 fn Rows.reader(self) -> Reader {
-  regional = @without_usual_scripts()
-  Reader {
-    usual: Names { written: self, likely: @current_likely() },
-    regional: Names { written: regional, likely: agreed(regional.current_likely()) },
-  }
+  regional = Names.new(@without_usual_scripts())
+  Reader { usual: Names.new(self), regional: Names { ..regional, likely: agreed(regional.likely) } }
 }
 
 // Returns the parents and distances under current names, and the scripts.
@@ -214,26 +238,22 @@ fn Reader.names_for(self, tag: Tag) -> read Names {
   region = @regional.written.current(tag).region
   home = Tag { language: @regional.fill_out(tag).language, region }
   has_row = @regional.likely.any(((key, guess)) => key == home and guess.script is not none)
-  keeps_script = @regional.written.swapped_script(tag) != und
+  keeps_script =
+    @regional.written.losing_script(tag).any(name => @regional.written.is_swapped(name))
   if (region is not none and has_row) or keeps_script { @regional } else { @usual }
 }
 
 fn Reader.fill_out(self, tag: Tag) -> Tag { @names_for(tag).fill_out(tag) }
 
-// A tag also keeps a script that the aliases drop, if the new name of its language and script
-// implies it.
 fn Names.fill_out(self, tag: Tag) -> Tag {
-  short = @written.current(tag.without_region())
-  is_implied = short.script is none and @guess_parts(short).script == tag.script
-  kept = if is_implied { Tag { script: tag.script } } else { und }
-  @guess_parts(@written.respelled(tag).filled_from(kept))
+  guess_parts(@likely, @written.respelled(tag, @implying))
 }
 
-fn Names.guess_parts(self, start: Tag) -> Tag {
+fn guess_parts(likely: [(Tag, Tag)], start: Tag) -> Tag {
   var tag = start
   if tag == und { return und }
   loop {
-    (_, guess) = @likely
+    (_, guess) = likely
         .filter(((key, _)) => key.language == tag.language and tag.fits(key))
         .filter(((_, guess)) => tag.filled_from(guess) != tag)
         .min_by(((key, _)) => key.vagueness())

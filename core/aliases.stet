@@ -39,13 +39,13 @@ fn gives_usual_script(old_name: Locale, new_name: Locale) -> Bool {
     and old_name == Locale { language: new_name.language }
 }
 
-// Returns the locale's current name. `new` refuses any loop that a row's own key leads to. Rows
-// could still combine to loop for some longer tag, which then keeps its last new name.
-pub fn Aliases.resolve(self, locale: Locale) -> Locale {
-  @names(locale).last() else panic("the locale is its own first name")
+pub fn Aliases.drops_a_script(self) -> Bool {
+  @rows.any((old_name, new_name) => old_name.script is not none and new_name.script is none)
 }
 
-// Returns the locale, and then each name that it's given on the way to its current one.
+// Returns the locale, and then each name that it's given on the way to its current one. `new`
+// refuses any loop that a row's own key leads to. Rows could still combine to loop for some longer
+// tag, which then keeps its last new name.
 pub fn Aliases.names(self, locale: Locale) -> List<Locale> { @follow(locale).0 }
 
 // Renames a locale until no row changes it. Returns each name that it has had, and the name that
@@ -69,24 +69,29 @@ fn Aliases.follow(self, locale: Locale) -> (List<Locale>, Locale?) {
   (names.into_list(), none)
 }
 
-// Applies the most specific row that changes the locale, if any does.
-fn Aliases.rename_once(self, locale: Locale) -> Locale? {
+fn Aliases.rename_once(self, locale: Locale) -> Locale? { apply(try @row_for(locale), locale) }
+
+// Returns the most specific row that changes the locale, if any does.
+pub fn Aliases.row_for(self, locale: Locale) -> Row? {
   for language in [locale.language, none] {
     for key in Locale { ..locale, language }.patterns() {
       // Any locale without a language has the pattern "und", but that row is for "und" alone.
       if key == undetermined and locale != undetermined { continue }
       new_name = @rows.get(key) else continue
-      renamed = Locale {
-        language: rename_part(locale.language, key.language, new_name.language),
-        script: rename_part(locale.script, key.script, new_name.script),
-        region: rename_part(locale.region, key.region, new_name.region),
-      }
-
-      if renamed != locale { return renamed }
+      if apply((key, new_name), locale) != locale { return (key, new_name) }
     }
   }
 
   none
+}
+
+fn apply(row: Row, locale: Locale) -> Locale {
+  (key, new_name) = row
+  Locale {
+    language: rename_part(locale.language, key.language, new_name.language),
+    script: rename_part(locale.script, key.script, new_name.script),
+    region: rename_part(locale.region, key.region, new_name.region),
+  }
 }
 
 // A row replaces the parts that its key names, and otherwise only fills gaps. So with a row from sh

@@ -1,6 +1,9 @@
 import ./helpers { row_list, tag }
 
-fn resolved(rows: Str, name: Str) -> Text { "{Aliases.new(row_list(rows)).resolve(tag(name))}" }
+fn resolved(rows: Str, name: Str) -> Text {
+  names = Aliases.new(row_list(rows)).names(tag(name))
+  "{names[names.size - 1]}"
+}
 
 fn refusal(rows: Str) -> Text? {
   _ = Aliases.new(row_list(rows)) catch e { return "{e}" }

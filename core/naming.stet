@@ -2,6 +2,7 @@
 
 import ./aliases { Aliases }
 import ./likely { Likely }
+import ./renamer { Renamer }
 import ./rows { Row, TableError, disagree, has_key, undisputed, without_keys_of }
 import ./swaps { Swaps }
 import ./tags { Locale }
@@ -16,21 +17,23 @@ pub type Naming {
 }
 
 // Some aliases, and the likely parts under the names that they give.
-type Reading { aliases: Aliases, swaps: Swaps, likely: Likely }
+type Reading { renamer: Renamer, likely: Likely }
 
 pub fn Naming.new(alias_rows: [Row], likely_rows: [Row]) -> Naming fails TableError {
   spec all_swaps = Swaps.new(alias_rows, likely_rows)
   claim if succeeds {
-    result.usual.aliases.holds(alias_rows)
-      and result.usual.likely.holds(current_rows(result.usual.aliases, all_swaps, likely_rows))
+    result.usual.renamer.aliases.holds(alias_rows)
+      and identical(result.usual.renamer.swaps, all_swaps)
+      and result.usual.likely.holds(current_rows(result.usual.renamer, likely_rows))
   }
 
   claim if succeeds and result.regional is some(regional) {
-    regional.likely.holds(undisputed(current_rows(regional.aliases, all_swaps, likely_rows)))
+    identical(regional.renamer.swaps, all_swaps)
+      and regional.likely.holds(undisputed(current_rows(regional.renamer, likely_rows)))
   }
 
   claim if Aliases.new(alias_rows) returns aliases {
-    if disagree(current_rows(aliases, all_swaps, likely_rows)) {
+    if disagree(current_rows(new_renamer(aliases, all_swaps, likely_rows), likely_rows)) {
       fails :conflict(_)
     } else {
       succeeds
@@ -41,20 +44,32 @@ pub fn Naming.new(alias_rows: [Row], likely_rows: [Row]) -> Naming fails TableEr
 
   aliases = Aliases.new(alias_rows)
   swaps = Swaps.new(alias_rows, likely_rows)
-  usual = Reading { aliases, swaps, likely: Likely.new(current_rows(aliases, swaps, likely_rows)) }
+  renamer = new_renamer(aliases, swaps, likely_rows)
+  usual = Reading { renamer, likely: Likely.new(current_rows(renamer, likely_rows)) }
   others = aliases.without_usual_scripts()
   if others == aliases { return Naming { usual, regional: none } }
 
   // Rows that agree once they have the usual script, as zh-SG and zh-Hans-SG do, are left to it.
-  likely = Likely.new(undisputed(current_rows(others, swaps, likely_rows)))
-  Naming { usual, regional: Reading { aliases: others, swaps, likely } }
+  regional = new_renamer(others, swaps, likely_rows)
+  likely = Likely.new(undisputed(current_rows(regional, likely_rows)))
+  Naming { usual, regional: Reading { renamer: regional, likely } }
+}
+
+// Whether a script is implied is asked of rows that have kept all of theirs. Otherwise aliases from
+// sr-Cyrl to sr and from sr-RS to sr-Latn would rewrite the very row that says sr is in Cyrl.
+fn new_renamer(aliases: Aliases, swaps: Swaps, rows: [Row]) -> Renamer {
+  claim succeeds and identical(result.aliases, aliases) and identical(result.swaps, swaps)
+
+  keeper = Renamer { aliases, swaps, implying: none }
+  if not aliases.drops_a_script() { return keeper }
+  Renamer { ..keeper, implying: Likely.new(undisputed(current_rows(keeper, rows))) }
 }
 
 // Returns the user's rows of likely parts and those that swaps imply. An implied row gives way to a
 // key's own row, and outranks one that was for an old name.
-fn current_rows(aliases: Aliases, swaps: Swaps, rows: [Row]) -> List<Row> {
-  spec given = renamed(aliases, swaps, rows)
-  spec from_swaps = renamed(aliases, swaps, swaps.implied)
+fn current_rows(renamer: Renamer, rows: [Row]) -> List<Row> {
+  spec given = renamed(renamer, rows)
+  spec from_swaps = renamed(renamer, renamer.swaps.implied)
   claim every row in result {
     given.has(row) or (from_swaps.has(row) and not has_key(rows, row.0))
   }
@@ -68,45 +83,46 @@ fn current_rows(aliases: Aliases, swaps: Swaps, rows: [Row]) -> List<Row> {
   // An implied row is never a reason to refuse the tables.
   claim if disagree(result) { disagree(given) }
 
-  implied = without_keys_of(undisputed(renamed(aliases, swaps, swaps.implied)), rows)
-  rest = without_keys_of(renamed(aliases, swaps, rows), implied)
+  implied = without_keys_of(undisputed(renamed(renamer, renamer.swaps.implied)), rows)
+  rest = without_keys_of(renamed(renamer, rows), implied)
   prove if disagree(rest) { disagree(given) }
   implied + rest
 }
 
 // A row of likely parts stays under its own key, since an alias from en to en-US leaves en-GB in
 // need of the row for en. It also counts for the key's new names, unless they have their own rows.
-fn renamed(aliases: Aliases, swaps: Swaps, rows: [Row]) -> List<Row> {
-  spec without_usual = aliases.without_usual_scripts()
-  claim every row in rows { result.has((row.0, renamed_guess(aliases, swaps, row))) }
+fn renamed(renamer: Renamer, rows: [Row]) -> List<Row> {
+  spec without_usual = renamer.aliases.without_usual_scripts()
+  claim every row in rows { result.has((row.0, renamed_guess(renamer, row))) }
   claim every row in rows {
-    every name in new_names(aliases, without_usual, row.0) {
-      has_key(rows, name) or result.has((name, renamed_guess(aliases, swaps, row)))
+    every name in new_names(renamer.aliases, without_usual, row.0) {
+      has_key(rows, name) or result.has((name, renamed_guess(renamer, row)))
     }
   }
 
   claim every (name, guess) in result {
     any row in rows {
-      guess == renamed_guess(aliases, swaps, row)
+      guess == renamed_guess(renamer, row)
         and (name == row.0
-          or (new_names(aliases, without_usual, row.0).has(name) and not has_key(rows, name)))
+          or (new_names(renamer.aliases, without_usual, row.0).has(name)
+            and not has_key(rows, name)))
     }
   }
 
   keys = Set.of(rows.map(row => row.0))
-  others = aliases.without_usual_scripts()
+  others = renamer.aliases.without_usual_scripts()
   var filed = List<Row>()
   for at, row in rows {
     // Each row so far is under its new names. Without this, the proof needs the longer search.
     invariant every done in rows[..at] {
-      every name in new_names(aliases, others, done.0) {
-        keys.has(name) or filed.has((name, renamed_guess(aliases, swaps, done)))
+      every name in new_names(renamer.aliases, others, done.0) {
+        keys.has(name) or filed.has((name, renamed_guess(renamer, done)))
       }
     }
 
-    guess = renamed_guess(aliases, swaps, row)
+    guess = renamed_guess(renamer, row)
     filed.push((row.0, guess))
-    for name in new_names(aliases, others, row.0) {
+    for name in new_names(renamer.aliases, others, row.0) {
       if not keys.has(name) { filed.push((name, guess)) }
     }
   }
@@ -131,52 +147,34 @@ fn is_whole(locale: Locale) -> Bool {
 
 // An alias may rename the parts that a row guesses, but can't take them away. One from zh-Hant to
 // zh-TW would otherwise erase the very row that says zh-TW is in Hant.
-fn renamed_guess(aliases: Aliases, swaps: Swaps, row: Row) -> Locale {
+fn renamed_guess(renamer: Renamer, row: Row) -> Locale {
   claim row.1.script is none or result.script is not none
   claim row.1.region is none or row.0.region is not none or result.region is not none
 
   (key, guess) = row
-  name = resolve(aliases, swaps, guess)
+  name = renamer.current(guess)
 
   // A region that's also in the key isn't a guess.
   guessed_region = if key.region is none { guess.region } else { none }
   Locale { ..name, script: name.script else guess.script, region: name.region else guessed_region }
 }
 
-// Applies the aliases, but keeps a script that one of them swaps for a region.
-fn resolve(aliases: Aliases, swaps: Swaps, locale: Locale) -> Locale {
-  names = aliases.names(locale)
-  name = names[names.size - 1]
-  Locale { ..name, script: swaps.kept_script(names) else name.script }
-}
-
-// Applies the aliases. One whose new name implies the script that it drops, as from cmn-Hant to
-// zh-TW, leaves it in place, or cmn-Hant-US would become zh-US and be taken for Simplified.
-fn Reading.current(self, locale: Locale) -> Locale {
-  name = resolve(@aliases, @swaps, locale)
-  if locale.script is none or name.script is not none { return name }
-
-  respelled = @aliases.resolve(Locale { ..locale, region: none })
-  is_implied = respelled.script is none and @likely.fill(respelled).script == locale.script
-  if is_implied { Locale { ..name, script: locale.script } } else { name }
-}
-
 fn Reading.canonical(self, locale: Locale) -> Locale {
-  current = @current(locale)
+  current = @renamer.current(locale)
   Locale { ..@likely.fill(current), region: current.region }
 }
 
 fn Naming.reading(self, locale: Locale) -> read Reading {
   regional = @regional else return @usual
   has_own_script = regional.likely.has_regional_script(regional.canonical(locale))
-    or regional.swaps.kept_script(regional.aliases.names(locale)) is not none
+    or regional.renamer.swaps.is_swapped(regional.renamer.aliases.names(locale))
   if has_own_script { regional } else { @usual }
 }
 
 // Returns the locale under its current name, with every part that can be guessed.
 pub fn Naming.fill_out(self, locale: Locale) -> Locale {
   reading = @reading(locale)
-  reading.likely.fill(reading.current(locale))
+  reading.likely.fill(reading.renamer.current(locale))
 }
 
 // Returns the spelling by which parents and distances know a locale. Its script is written out, so
@@ -190,6 +188,6 @@ pub fn Naming.row_side(self, side: Locale) -> Locale {
   reading = @reading(side)
   exact = reading.canonical(side)
   general = Locale { ..exact, region: none }
-  is_general = reading.aliases.names(side).any(name => general.patterns().has(name))
+  is_general = reading.renamer.aliases.names(side).any(name => general.patterns().has(name))
   if is_general { general } else { exact }
 }

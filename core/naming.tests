@@ -135,3 +135,24 @@ test "a usual script that's also swapped for a region is a loop" {
   expect Naming.new(row_list("zh>zh-Hans zh-Hans>zh-CN"), []) fails :alias_loop(_)
   expect filled("zh>zh-CN zh-Hans>zh-CN", "", "zh") == "zh-Hans-CN"
 }
+
+test "an implied script is kept, wherever the alias that adds another comes in" {
+  (aliases, likely, name) = each(
+    ("zh-Hans>zh zh-HK>zh-Hant zh-Hant>zh-TW", "zh>zh-Hans", "zh-Hans-HK"),
+    ("zh-Hans>zh zh-CN>zh-Hant-CN", "zh>zh-Hans-CN", "zh-Hans"),
+    ("zh-Hans>zh zh>zh-Hant", "zh>zh-Hans-CN", "zh-Hans-SG"),
+    ("und-Hans>und zh-HK>zh-Hant", "zh>zh-Hans", "zh-Hans-HK"),
+    ("zh-Hans-SG>zh-SG zh-SG>zh-Hant", "zh-SG>zh-Hans-SG", "zh-Hans-SG"),
+    ("cmn-Hans>zh zh-HK>zh-Hant", "zh>zh-Hans", "cmn-Hans-HK"),
+    ("cmn>zh-Hans zh-Hans>zh zh-HK>zh-Hant", "zh>zh-Hans", "cmn-HK"),
+  )
+
+  expect tag(filled(aliases, likely, name)).script == tag("zh-Hans").script
+}
+
+// The alias's new name is sr, so the row for sr-ME doesn't make Latn implied.
+expect filled("sr-Latn>sr sr-ME>sr-Cyrl-ME", "sr>sr-Cyrl sr-ME>sr-Latn", "sr-Latn-ME")
+  == "sr-Cyrl-ME"
+
+expect filled("sr-Latn>sr sr>sr-Cyrl", "sr>sr-Cyrl-RS sr-Latn>sr-Latn-RS", "sr-Latn")
+  == "sr-Cyrl-RS"

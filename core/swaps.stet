@@ -2,7 +2,7 @@
 // written in Hant.
 
 import ./rows { Row, has_key, undisputed, without_keys_of }
-import ./tags { Locale, Subtag }
+import ./tags { Locale }
 
 pub type Swaps {
   // The rows of likely parts that the swaps count as.
@@ -36,15 +36,19 @@ pub fn Swaps.new(alias_rows: [Row], likely_rows: [Row]) -> Swaps {
   Swaps { implied, upheld: Set.of(upheld.map(alias => alias.0)) }
 }
 
-// Takes the names that the aliases give a locale, in order. If they drop a script that's swapped
-// for a region, it returns that script, which the locale keeps.
-pub fn Swaps.kept_script(self, names: [Locale]) -> Subtag? {
+// Whether the locale's script is swapped for a region, and no row contradicts that.
+pub fn Swaps.upholds(self, locale: Locale) -> Bool {
+  @upheld.has(Locale { ..locale, region: none })
+}
+
+// Takes the names that the aliases give a locale, in order, and says whether they drop a script
+// that's swapped for a region.
+pub fn Swaps.is_swapped(self, names: [Locale]) -> Bool {
   for at in 1..names.size {
-    before = Locale { ..names[at - 1], region: none }
-    if names[at].script is none and @upheld.has(before) { return before.script }
+    if names[at].script is none and @upholds(names[at - 1]) { return true }
   }
 
-  none
+  false
 }
 
 fn is_swap(alias: Row) -> Bool {
