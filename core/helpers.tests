@@ -1,3 +1,4 @@
+import ./distances { Distance }
 import ./rows { Row }
 import ./tables { Tables }
 import ./tags { Locale }
@@ -17,9 +18,19 @@ pub fn row_list(text: Str) -> List<Row> {
   })
 }
 
-// Makes tables from aliases and likely parts that are written as for `row_list`.
-pub fn naming_tables(aliases: Str, likely: Str) -> Tables {
-  Tables.new(aliases: as_text(row_list(aliases)), likely: as_text(row_list(likely))) catch e {
+// Makes tables from rows that are written as for `row_list`.
+pub fn naming_tables(
+  aliases: Str,
+  likely: Str,
+  parents: Str = "",
+  distances: [(Text, Text, Distance)] = [],
+) -> Tables {
+  Tables.new(
+    aliases: as_text(row_list(aliases)),
+    likely: as_text(row_list(likely)),
+    parents: as_text(row_list(parents)),
+    distances: distances,
+  ) catch e {
     panic("{e}")
   }
 }

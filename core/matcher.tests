@@ -172,3 +172,33 @@ test "a reader of Cyrillic in Montenegro isn't given Latin" {
   expect outcome(tables, "en sr sr-Latn", "sr-Cyrl-ME") == "equivalent [sr, en]"
   expect outcome(tables, "en sr sr-Latn", "sr-ME") == "equivalent [sr-Latn, en]"
 }
+
+// Returns the choice, its confidence and its distance. The default is en.
+fn nearness(tables: Tables, supported: Str, requested: Str) -> Text {
+  answer = Matcher.new(tables, tag_list(supported), tag("en")).choose(tag_list(requested))
+  reason = answer.reason else return "no_match"
+  "{answer.locale} {answer.confidence.name} at {reason.distance}"
+}
+
+test "a distance from pt-BR doesn't cover Angola when an alias drops BR" {
+  likely = each("pt>pt-Latn-BR", "")
+  tables = naming_tables("pt-BR>pt", likely, "pt-AO>pt-PT", [("pt-BR", "pt-PT", 10)])
+  expect nearness(tables, "en pt pt-PT", "pt-AO") == "pt-PT high at 4"
+  expect outcome(tables, "en pt pt-PT", "pt-AO") == "high [pt-PT, pt, en]"
+  expect nearness(tables, "en pt-PT", "pt-AO") == "pt-PT high at 4"
+  expect nearness(tables, "en pt-PT", each("pt-BR", "pt")) == "pt-PT high at 10"
+}
+
+test "a distance to en-US doesn't cover en-GB when an alias drops US" {
+  tables = naming_tables("en-US>en", "en>en-Latn-US", distances: [("en-AU", "en-US", 10)])
+  expect nearness(tables, "en en-GB fr", "en-AU fr") == "en-GB high at 4"
+  expect nearness(tables, "en", "en-AU") == "en high at 10"
+}
+
+const regional_rows = "zh>zh-Hans-CN zh-TW>zh-Hant-TW zh-HK>zh-Hant-HK"
+
+test "Hong Kong's parent isn't Taiwan's when an alias drops HK" {
+  tables = naming_tables("zh-HK>zh-Hant", regional_rows, "zh-HK>zh-CN")
+  expect outcome(tables, "en zh-CN zh-TW", "zh-TW") == "exact [zh-TW, en]"
+  expect outcome(tables, "en zh-CN zh-HK", "zh-HK") == "exact [zh-HK, zh-CN, en]"
+}
