@@ -423,3 +423,56 @@ test "no further alias takes a script that one drops because its new name implie
     expect built.fill_out(mine).script == mine.script
   }
 }
+
+// An alias that drops a region, as from pt-BR to pt, or from zh-HK to zh-Hant.
+data Shortening { language: Language, region: Region, new_script: Script? }
+
+fn Shortening.alias(self) -> (Tag, Tag) {
+  (Tag { language: @language, region: @region }, Tag { language: @language, script: @new_script })
+}
+
+type InReach = u8 where it <= 50
+
+// Returns the reason for choosing a locale if it alone is supported.
+fn reason_for(built: Tables, request: Tag, offer: Tag) -> Reason? {
+  Matcher.new(built, [offer.locale()], offer.locale()).choose([request.locale()]).reason
+}
+
+test "a row for a region that an alias drops covers that locale, and no other region" (
+  generated: Rows,
+  shortening: Shortening,
+  script: Script?,
+  region: Region?,
+  distance: InReach,
+) {
+  // The rows join it to a tag in another language, so that nothing else leads from one to the
+  // other.
+  (old_name, new_name) = shortening.alias()
+  language = Language.all[(Int(shortening.language) + 1) % Language.all.size]
+  other = Tag { language, script, region }
+  given = Rows {
+    aliases: [shortening.alias()],
+    likely: Rows { likely: generated.likely }.without_aliases().likely,
+  }
+
+  plain = given.tables()
+  with_parent = Rows { ..given, parents: [(old_name, other)] }.tables()
+  distances: List<(Tag, Tag, u8)> = [(old_name, other, distance), (other, old_name, distance)]
+  with_distances = Rows { ..given, distances }.tables()
+
+  for tag in [old_name, new_name] {
+    expect with_parent.lineage(tag.locale())[1..] == plain.lineage(other.locale())
+    expect reason_for(with_distances, tag, other)?.distance == Int(distance)
+    expect reason_for(with_distances, other, tag)?.distance == Int(distance)
+  }
+
+  for tag in all_tags() {
+    if tag.language != old_name.language or tag.region is none or tag.region == old_name.region {
+      continue
+    }
+
+    expect with_parent.lineage(tag.locale()) == plain.lineage(tag.locale())
+    expect reason_for(with_distances, tag, other) is none
+    expect reason_for(with_distances, other, tag) is none
+  }
+}
