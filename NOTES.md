@@ -36,6 +36,8 @@ Here and below, a plain "chain" is the ordinary one, which `choose` gives.
     never changes my choice, my ordinary chain, or the confidence and reason of a locale that stays.
 14. If an alias only drops my script because its new name implies it, no further alias that adds a
     script makes me a reader of another.
+15. A row of parents or distances for one region never spreads to other regions just because an
+    alias drops that region.
 
 ## Other rules
 - Tags ignore case, and may use `_` for `-`. `Locale.parse` refuses variants and extensions, as in
@@ -52,6 +54,12 @@ Here and below, a plain "chain" is the ordinary one, which `choose` gives.
   refused if they disagree.
 - An alias that only adds a region, such as `("es", "es-ES")`, doesn't narrow the rows for es. They
   still cover es-MX, and es is still es-ES's parent.
+- With the alias `("pt-BR", "pt")`, a row of parents or distances for pt-BR covers pt-BR and pt. It
+  doesn't cover another region, even the one that's guessed for pt, and for pt it outranks a row for
+  that one. If the alias changes the language, the row covers the new language in that region too.
+- pt-BR's parent isn't pt-AO's ancestor then, unless a row makes pt-BR its parent: `("pt-AO", "pt")`
+  only spells out the ordinary parent. Another language inherits it under either name, as with
+  `("gl", "pt")`. So `("pt-BR", "pt-PT")` isn't a loop.
 - An alias that adds a region as well as a script, such as `("zh", "zh-Hans-CN")`, gives way to a
   region's likely row too. The bare language always gets the alias's script.
 - Two likely rows that agree once a usual script is added aren't refused. If they disagree without

@@ -199,28 +199,38 @@ fn Rows.reader(self) -> Reader {
   Reader { usual: Names.new(self), regional: Names { ..regional, likely: agreed(regional.likely) } }
 }
 
-// Returns the parents and distances under current names, and the scripts.
-fn Reader.current_rows(self) -> Rows {
+// A side of a row under its current name, and the region that it named if an alias dropped that.
+data Side { tag: Tag, dropped: Region? = none }
+
+// The rows of parents and distances under current names.
+data Sides { parents: List<(Side, Side)>, distances: List<(Side, Side, u8)> }
+
+fn Reader.sides(self) -> Sides {
   written = @usual.written
-  Rows {
+  Sides {
     parents: written.parents.map(((child, parent)) => {
-      (@side(child), if parent == und { und } else { @side(parent) })
+      (@side(child), if parent == und { Side { tag: und } } else { @side(parent) })
     }),
     distances: written.distances.map(((from, to, distance)) => (@side(from), @side(to), distance)),
-    scripts: written.scripts,
   }
 }
 
 // The tables once they've been read. There are few tags and reading one is slow, so each is read
 // just once.
-pub type Model { filled_out: Map<Tag, Tag>, with_scripts: Map<Tag, Tag>, rows: Rows }
+pub type Model {
+  filled_out: Map<Tag, Tag>,
+  with_scripts: Map<Tag, Tag>,
+  rows: Sides,
+  scripts: ScriptRows,
+}
 
 pub fn Rows.model(self) -> Model {
   reader = @reader()
   Model {
     filled_out: Map.of(all_tags(), tag => (tag, reader.fill_out(tag))),
     with_scripts: Map.of(all_tags(), tag => (tag, reader.with_script(tag))),
-    rows: reader.current_rows(),
+    rows: reader.sides(),
+    scripts: @scripts,
   }
 }
 
@@ -267,24 +277,47 @@ fn Reader.with_script(self, tag: Tag) -> Tag {
   Tag { ..@fill_out(tag), region: @names_for(tag).written.current(tag).region }
 }
 
-// A side of a row has no region if it had none under some name in its final language and script.
-fn Reader.side(self, written: Tag) -> Tag {
+// A side that's written with no region has none, if it had none under some name in its final
+// language and script.
+fn Reader.side(self, written: Tag) -> Side {
   tag = @with_script(written)
   names = @names_for(written).written.names(written)
+  if written.region is not none {
+    regions = names.filter_map(name => name.region)
+    return Side { tag, dropped: if tag.region is none { regions.last() } else { none } }
+  }
+
   is_general = names.any(name => name.language == tag.language and tag.without_region().fits(name))
-  if is_general { tag.without_region() } else { tag }
+  Side { tag: if is_general { tag.without_region() } else { tag } }
 }
 
-fn parent_in(rows: [(Tag, Tag)], child: Tag) -> Tag? {
-  match rows.first_where(row => row.0 == child) {
-    some((_, parent)) => if parent == und { none } else { parent }
-    none => if child.region is none { none } else { child.without_region() }
+// A row for a dropped region doesn't apply where the climb has come from another region.
+fn parent_in(rows: [(Side, Side)], step: Step) -> Step? {
+  applying = rows.filter(((child, _)) => {
+    child.tag == step.tag
+      and (child.dropped is none or (step.from else child.dropped) == child.dropped)
+  })
+
+  tag = match applying.first() {
+    some((_, parent)) => if parent.tag == und { return none } else { parent.tag }
+    none => if step.tag.region is none { return none } else { step.tag.without_region() }
   }
+
+  is_ordinary = tag == step.tag.without_region() and applying.all(row => row.1.dropped is none)
+  Step { tag, from: if is_ordinary { step.tag.region } else { none } }
 }
+
+// A tag in a climb, and the region that it was reached from if it's that region's ordinary parent.
+data Step { tag: Tag, from: Region? = none }
 
 pub fn Model.lineage(self, tag: Tag) -> List<Tag> {
-  var lineage: List<Tag> = [@with_script(tag)]
-  while parent_in(@rows.parents, lineage[lineage.size - 1]) is some(parent) { lineage.push(parent) }
+  var step = Step { tag: @with_script(tag) }
+  var lineage: List<Tag> = [step.tag]
+  while parent_in(@rows.parents, step) is some(parent) {
+    lineage.push_unique(parent.tag)
+    step = parent
+  }
+
   lineage
 }
 
@@ -293,16 +326,19 @@ pub type Fault = conflict(Text) | alias_loop | parent_loop
 // Returns every reason to refuse the rows.
 pub fn Rows.faults(self) -> List<Fault> {
   reader = @reader()
-  current = reader.current_rows()
-  parents = current.parents
-  distances = current.distances.map(((from, to, distance)) => ((from, to), distance))
+  current = reader.sides()
+  parents = current.parents.map(((child, parent)) => (child.tag, parent.tag))
+  distances = current.distances.map(((from, to, distance)) => ((from.tag, to.tag), distance))
   var faults = List<Fault>()
   if disagree(@aliases) { faults.push(:conflict("aliases")) }
   if disagree(reader.usual.likely) { faults.push(:conflict("likely")) }
   if disagree(parents) { faults.push(:conflict("parents")) }
   if disagree(distances) { faults.push(:conflict("distances")) }
   if @aliases.any(((key, _)) => @renamed(@current(key)) is not none) { faults.push(:alias_loop) }
-  if parents.any(((child, _)) => climbs_forever(parents, child)) { faults.push(:parent_loop) }
+  if parents.any(((child, _)) => climbs_forever(current.parents, child)) {
+    faults.push(:parent_loop)
+  }
+
   faults
 }
 
@@ -311,9 +347,9 @@ fn disagree<K: Equal, V: Equal>(rows: [(K, V)]) -> Bool {
 }
 
 // A climb that ends uses each row at most once, and drops at most one region before and after it.
-fn climbs_forever(parents: [(Tag, Tag)], start: Tag) -> Bool {
-  var tag = start
-  for _ in 0..2 * parents.size + 2 { tag = parent_in(parents, tag) else return false }
+fn climbs_forever(parents: [(Side, Side)], start: Tag) -> Bool {
+  var step = Step { tag: start }
+  for _ in 0..2 * parents.size + 2 { step = parent_in(parents, step) else return false }
   true
 }
 
@@ -352,10 +388,10 @@ pub data Costs { other_region: u8 = 4, later_request: u8 = 5, max_distance: u8 =
 fn Model.distance(self, request: Tag, offer: Tag, other_region: u8) -> u8? {
   (wanted, offered) = (@fill_out(request), @fill_out(offer))
   if wanted == offered { return 0 }
-  applying = @rows.distances.filter(((from, to, _)) => covers(from, wanted) and covers(to, offered))
-  if applying.min_by(((from, to, _)) => (from.region is none, to.region is none)) is some(row) {
-    return row.2
-  }
+  applying =
+    @rows.distances.filter(((from, to, _)) => @covers(from, request) and @covers(to, offer))
+  best = applying.min_by(((from, to, _)) => (@looseness(from, request), @looseness(to, offer)))
+  if best is some(row) { return row.2 }
 
   is_same_language = wanted.language is not none and wanted.language == offered.language
   could_be_same_script =
@@ -363,7 +399,19 @@ fn Model.distance(self, request: Tag, offer: Tag, other_region: u8) -> u8? {
   if is_same_language and could_be_same_script { other_region } else { none }
 }
 
-fn covers(side: Tag, tag: Tag) -> Bool { side == tag or side == tag.without_region() }
+fn Model.covers(self, side: Side, tag: Tag) -> Bool {
+  if side.dropped is none {
+    [@fill_out(tag), @fill_out(tag).without_region()].has(side.tag)
+  } else {
+    [side.tag, Tag { ..side.tag, region: side.dropped }].has(@with_script(tag))
+  }
+}
+
+// A side that names a region goes first, and most of all if it has the tag's own current name.
+fn Model.looseness(self, side: Side, tag: Tag) -> (Bool, Bool) {
+  names_region = (side.tag.region else side.dropped) is not none
+  (not names_region, names_region and side.tag != @with_script(tag))
+}
 
 // The confidences of a match, from the best to the worst.
 pub type Fit = exact | equivalent | high | low
@@ -455,7 +503,7 @@ fn Model.passes_script_rule(self, chosen: Tag, tag: Tag) -> Bool {
   }
 
   mine.script == other.script
-    or @rows.scripts.any(((from, to)) => mine.script == from and other.script == to)
+    or @scripts.any(((from, to)) => mine.script == from and other.script == to)
 }
 
 // Follows the steps that README.md gives. `matches` is what `Model.matches` returns for the

@@ -1,8 +1,8 @@
-import ./helpers { tag }
+import ./helpers { as_written, tag }
 
 fn distance(rows: [(Text, Text, Distance)], wanted: Str, offered: Str) -> Distance? {
-  distances = Distances.new(rows.map(((from, to, n)) => (tag(from), tag(to), n)))
-  distances.between(tag(wanted), tag(offered), other_region: 4)
+  sides = rows.map(((from, to, n)) => (Side { locale: tag(from) }, Side { locale: tag(to) }, n))
+  Distances.new(sides).between(as_written(wanted), as_written(offered), other_region: 4)
 }
 
 test "without a row, only the same language is any use, and not in another script" {

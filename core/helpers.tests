@@ -1,4 +1,5 @@
 import ./distances { Distance }
+import ./naming { Forms }
 import ./rows { Row }
 import ./tables { Tables }
 import ./tags { Locale }
@@ -6,6 +7,9 @@ import ./tags { Locale }
 pub fn tag(text: Str) -> Locale {
   Locale.parse(text) catch e { panic("{e}") }
 }
+
+// The forms of a tag that no table changes.
+pub fn as_written(text: Str) -> Forms { Forms { full: tag(text), canonical: tag(text) } }
 
 // Reads tags that are separated by spaces.
 pub fn tag_list(text: Str) -> List<Locale> { text.words().map(word => tag(word)) }

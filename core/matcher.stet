@@ -244,7 +244,7 @@ fn Matcher.nearest(self, locale: Locale, position: Size, named: Map<Locale, Int>
       }
     }
 
-    distance = @distance_between(wanted.full, offer.full) else continue
+    distance = @distance_between(wanted, offer) else continue
     fit = confidence(wanted, offer)
     rank = (distance, Int(fit), @tie_break(wanted, offer, named))
     if best is some((_, best_rank)) and best_rank <= rank { continue }
@@ -272,16 +272,16 @@ fn Matcher.tie_break(self, wanted: Profile, offer: Profile, named: Map<Locale, I
   )
 }
 
-fn Matcher.distance_between(self, wanted: Locale, offered: Locale) -> Distance? {
-  distance = try @tables.distances.between(wanted, offered, @options.other_region)
+fn Matcher.distance_between(self, wanted: Profile, offer: Profile) -> Distance? {
+  distance = try @tables.distances.between(wanted.forms(), offer.forms(), @options.other_region)
   if distance <= @options.max_distance { distance } else { none }
 }
 
 // The distance between two locales as they're written, or none if it's too far.
 pub spec fn Matcher.distance(self, wanted: Locale, offered: Locale) -> Distance? {
   distance = try @tables.distances.between(
-    @tables.fill_out(wanted),
-    @tables.fill_out(offered),
+    @tables.naming.forms(wanted),
+    @tables.naming.forms(offered),
     @options.other_region,
   )
   if distance > @options.max_distance { none } else { distance }

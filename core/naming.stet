@@ -4,6 +4,7 @@ import ./aliases { Aliases }
 import ./likely { Likely }
 import ./renamer { Renamer }
 import ./rows { Row, TableError, disagree, has_key, undisputed, without_keys_of }
+import ./sides { Side }
 import ./swaps { Swaps }
 import ./tags { Locale }
 
@@ -159,35 +160,53 @@ fn renamed_guess(renamer: Renamer, row: Row) -> Locale {
   Locale { ..name, script: name.script else guess.script, region: name.region else guessed_region }
 }
 
-fn Reading.canonical(self, locale: Locale) -> Locale {
+// What a locale means, under its current name.
+pub data Forms {
+  // This has every part that can be guessed.
+  full: Locale,
+
+  // The spelling by which parents and distances know it. Its script is written out, so zh-TW and
+  // zh-Hant-TW are one locale. Its region isn't guessed, so en stays more general than en-US.
+  canonical: Locale,
+}
+
+fn Reading.forms(self, locale: Locale) -> Forms {
   current = @renamer.current(locale)
-  Locale { ..@likely.fill(current), region: current.region }
+  full = @likely.fill(current)
+  Forms { full, canonical: Locale { ..full, region: current.region } }
 }
 
 fn Naming.reading(self, locale: Locale) -> read Reading {
   regional = @regional else return @usual
-  has_own_script = regional.likely.has_regional_script(regional.canonical(locale))
+  has_own_script = regional.likely.has_regional_script(regional.forms(locale).canonical)
     or regional.renamer.swaps.is_swapped(regional.renamer.aliases.names(locale))
   if has_own_script { regional } else { @usual }
 }
 
-// Returns the locale under its current name, with every part that can be guessed.
-pub fn Naming.fill_out(self, locale: Locale) -> Locale {
-  reading = @reading(locale)
-  reading.likely.fill(reading.renamer.current(locale))
-}
+pub fn Naming.forms(self, locale: Locale) -> Forms { @reading(locale).forms(locale) }
 
-// Returns the spelling by which parents and distances know a locale. Its script is written out, so
-// zh-TW and zh-Hant-TW are one locale. Its region isn't guessed, so en stays more general than
-// en-US.
-pub fn Naming.canonical(self, locale: Locale) -> Locale { @reading(locale).canonical(locale) }
+pub fn Naming.fill_out(self, locale: Locale) -> Locale { @forms(locale).full }
 
-// Returns the canonical form of one side of a row of parents or distances. A region that an alias
-// only added is left out, so with an alias from es to es-ES, a row for es still covers es-MX.
-pub fn Naming.row_side(self, side: Locale) -> Locale {
-  reading = @reading(side)
-  exact = reading.canonical(side)
-  general = Locale { ..exact, region: none }
-  is_general = reading.renamer.aliases.names(side).any(name => general.patterns().has(name))
-  if is_general { general } else { exact }
+pub fn Naming.canonical(self, locale: Locale) -> Locale { @forms(locale).canonical }
+
+// Reads one side of a row of parents or distances. A region that an alias only added is left out,
+// so with an alias from es to es-ES, a row for es still covers es-MX.
+pub fn Naming.row_side(self, written: Locale) -> Side {
+  // No alias turns a side that names a region into one for every region.
+  claim written.region is none or (result.locale.region else result.dropped_region) is not none
+
+  reading = @reading(written)
+  exact = reading.forms(written).canonical
+  names = reading.renamer.aliases.names(written)
+  if written.region is none {
+    general = Locale { ..exact, region: none }
+    Side { locale: if names.any(name => general.patterns().has(name)) { general } else { exact } }
+  } else if exact.region is none {
+    Side {
+      locale: exact,
+      dropped_region: names.last_where(name => name.region is not none)?.region,
+    }
+  } else {
+    Side { locale: exact }
+  }
 }

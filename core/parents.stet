@@ -1,37 +1,42 @@
 // Says which locale each one inherits its messages from. Every locale here is in canonical form.
 
 import ./rows { Row, TableError, disagree, index_rows, is_index_of }
+import ./sides { Fence }
 import ./tags { Locale, undetermined }
 
 pub type Parents {
   rows: Map<Locale, Locale>,
+  pub readonly fence: Fence,
 
-  // How many ancestors a locale has. It covers each row's child, and all of their ancestors.
+  // How far a locale can climb. It covers each row's child, and all that they climb to.
   depths: Map<Locale, Size>,
 }
   claim every child, _ in @rows { @depths.has(child) }
-  claim depths_agree(@rows, @depths)
+  claim depths_agree(@rows, @fence, @depths)
 
 // A row gives a child and its parent, or "und" if it has none. A loop is refused even if only part
 // of it is in the rows, as when en's parent is en-GB.
-pub fn Parents.new(rows: [Row]) -> Parents fails TableError {
+pub fn Parents.new(rows: [Row], fence: Fence) -> Parents fails TableError {
   claim terminates
-  claim if succeeds { result.holds(rows) and not has_loop(rows) }
+  claim if succeeds {
+    result.holds(rows) and identical(result.fence, fence) and not has_loop(rows, fence)
+  }
+
   claim if disagree(rows) {
     fails :conflict(_)
   } else {
-    succeeds or (fails :parent_loop(cycle) and is_loop(rows, cycle))
+    succeeds or (fails :parent_loop(cycle) and is_loop(rows, fence, cycle))
   }
 
   index = index_rows("parents", rows)
   var depths = Map<Locale, Size>()
-  for child, _ in index { add_depths(index, child, edit depths) }
-  parents = Parents { rows: index, depths }
+  for child, _ in index { add_depths(index, fence, child, edit depths) }
+  parents = Parents { rows: index, fence, depths }
   proof rules_out_loops(parents, rows)
   parents
 }
 
-// Returns the locale, then its parent, and so on.
+// Returns the locale, then its parent, and so on. It ends at a parent that the fence stops it at.
 pub fn Parents.lineage(self, locale: Locale) -> List<Locale> {
   claim terminates
   claim @is_lineage(result, locale)
@@ -40,7 +45,7 @@ pub fn Parents.lineage(self, locale: Locale) -> List<Locale> {
   }
 
   var lineage: List<Locale> = [locale], current = locale
-  while parent_of(@rows, current) is some(parent) {
+  while step_up(@rows, @fence, current) is some(parent) {
     invariant lineage.size > 0 and lineage[lineage.size - 1] == current and @is_climb(lineage)
 
     decreases @depth(current)
@@ -49,7 +54,16 @@ pub fn Parents.lineage(self, locale: Locale) -> List<Locale> {
     current = parent
   }
 
+  // That parent may be there already. With an alias from en-GB to en, en-GB climbs to en-001, whose
+  // parent is en.
+  if parent_of(@rows, current) is some(parent) { lineage.push_unique(parent) }
   lineage
+}
+
+// Returns a locale's parent, if the locale inherits that parent's ancestors too.
+fn step_up(rows: Map<Locale, Locale>, fence: Fence, child: Locale) -> Locale? {
+  parent = try parent_of(rows, child)
+  if fence.stops(child, parent) { none } else { parent }
 }
 
 // Without a row, a locale's parent is the same language and script with no region. The script is
@@ -66,17 +80,21 @@ fn parent_of(rows: Map<Locale, Locale>, child: Locale) -> Locale? {
 
 // Climbs from a locale until it reaches the top, or one whose depth is known, and records the
 // depths on the way back.
-fn add_depths(rows: Map<Locale, Locale>, start: Locale, edit depths: Map<Locale, Size>)
-    fails TableError {
-  proved require depths_agree(rows, depths)
-  claim if succeeds { depths_agree(rows, depths) and depths.has(start) }
+fn add_depths(
+  rows: Map<Locale, Locale>,
+  fence: Fence,
+  start: Locale,
+  edit depths: Map<Locale, Size>,
+) fails TableError {
+  proved require depths_agree(rows, fence, depths)
+  claim if succeeds { depths_agree(rows, fence, depths) and depths.has(start) }
 
   // Only a real loop is refused.
   claim if fails {
     fails :parent_loop(cycle)
       and cycle.size >= 2
       and cycle[0] == cycle[cycle.size - 1]
-      and every at in 1..cycle.size { parent_of(rows, cycle[at - 1]) == cycle[at] }
+      and every at in 1..cycle.size { step_up(rows, fence, cycle[at - 1]) == cycle[at] }
   }
 
   claim every locale, _ in old depths { depths.has(locale) }
@@ -86,10 +104,10 @@ fn add_depths(rows: Map<Locale, Locale>, start: Locale, edit depths: Map<Locale,
     invariant if path.is_empty() {
       next == start
     } else {
-      path[0] == start and next == parent_of(rows, path[path.size - 1])
+      path[0] == start and next == step_up(rows, fence, path[path.size - 1])
     }
 
-    invariant every at in 1..path.size { parent_of(rows, path[at - 1]) == path[at] }
+    invariant every at in 1..path.size { step_up(rows, fence, path[at - 1]) == path[at] }
     invariant every seen, at in positions { at < path.size and path[at] == seen }
 
     // Each step uses a new row, or else drops a region or reaches the top.
@@ -101,11 +119,15 @@ fn add_depths(rows: Map<Locale, Locale>, start: Locale, edit depths: Map<Locale,
     if positions.get(locale) is some(at) { fail :parent_loop(path[at..] + [locale]) }
     positions[locale] = path.size
     path.push(locale)
-    next = parent_of(rows, locale)
+    next = step_up(rows, fence, locale)
   }
 
   for locale in reverse path {
-    depths[locale] = if parent_of(rows, locale) is some(parent) { depths[parent] + 1 } else { 0 }
+    depths[locale] = if step_up(rows, fence, locale) is some(parent) {
+      depths[parent] + 1
+    } else {
+      0
+    }
   }
 }
 
@@ -119,14 +141,14 @@ pub spec fn is_parent(rows: [Row], child: Locale, parent: Locale) -> Bool {
 }
 
 // Whether a path climbs by these rows, and comes back to where it began.
-pub spec fn is_loop(rows: [Row], path: [Locale]) -> Bool {
-  path.size >= 2
-    and path[0] == path[path.size - 1]
-    and every at in 1..path.size { is_parent(rows, path[at - 1], path[at]) }
+pub spec fn is_loop(rows: [Row], fence: Fence, path: [Locale]) -> Bool {
+  path.size >= 2 and path[0] == path[path.size - 1] and every at in 1..path.size {
+    is_parent(rows, path[at - 1], path[at]) and not fence.stops(path[at - 1], path[at])
+  }
 }
 
-pub spec fn has_loop(rows: [Row]) -> Bool {
-  any path: List<Locale> { is_loop(rows, path) }
+pub spec fn has_loop(rows: [Row], fence: Fence) -> Bool {
+  any path: List<Locale> { is_loop(rows, fence, path) }
 }
 
 // Whether the table has just these rows, and gives each locale the parent that they say.
@@ -141,31 +163,40 @@ pub spec fn Parents.row_for(self, child: Locale) -> Locale? { @rows.get(child) }
 
 pub spec fn Parents.parent(self, child: Locale) -> Locale? { parent_of(@rows, child) }
 
-// Whether each locale in a path is followed by its parent.
+// Whether each locale in a path is followed by its parent, with no fence between them.
 pub spec fn Parents.is_climb(self, path: [Locale]) -> Bool {
-  every at in 1..path.size { @parent(path[at - 1]) == path[at] }
+  every at in 1..path.size {
+    @parent(path[at - 1]) == path[at] and not @fence.stops(path[at - 1], path[at])
+  }
 }
 
-// Whether a path climbs from this locale all the way to the top.
+// Whether a path climbs from this locale all the way to the top, or to a parent behind the fence.
 pub spec fn Parents.is_lineage(self, path: [Locale], start: Locale) -> Bool {
-  path.size > 0 and path[0] == start and @is_climb(path) and @parent(path[path.size - 1]) is none
+  if path.size == 0 or path[0] != start { return false }
+
+  last = path[path.size - 1]
+  if path.size >= 2 and @fence.stops(path[path.size - 2], last) {
+    @is_climb(path[..path.size - 1]) and @parent(path[path.size - 2]) == last
+  } else {
+    @is_climb(path)
+      and if @parent(last) is some(parent) { @fence.stops(last, parent) and path.has(parent) }
+  }
 }
 
 pub spec fn reads_alike(a: Locale, b: Locale) -> Bool {
   a.language == b.language and a.script == b.script
 }
 
-// Whether the table has a row that gives one of the lineage a parent in the target's language and
-// script.
+// Whether a step of the lineage follows a row to the target's language and script.
 pub spec fn Parents.has_row_into(self, target: Locale, lineage: [Locale]) -> Bool {
-  any child in lineage {
-    @row_for(child) is some(parent) and parent != undetermined and reads_alike(parent, target)
+  any at in 1..lineage.size {
+    @row_for(lineage[at - 1]) == lineage[at] and reads_alike(lineage[at], target)
   }
 }
 
-spec fn depths_agree(rows: Map<Locale, Locale>, depths: Map<Locale, Size>) -> Bool {
+spec fn depths_agree(rows: Map<Locale, Locale>, fence: Fence, depths: Map<Locale, Size>) -> Bool {
   every child, depth in depths {
-    if parent_of(rows, child) is some(parent) { depths.has(parent) and depths[parent] < depth }
+    if step_up(rows, fence, child) is some(parent) { depths.has(parent) and depths[parent] < depth }
   }
 }
 
@@ -189,10 +220,10 @@ pub proof fn never_loops(parents: Parents, path: [Locale]) {
 
 proof fn rules_out_loops(parents: Parents, rows: [Row]) {
   require parents.holds(rows)
-  claim not has_loop(rows)
+  claim not has_loop(rows, parents.fence)
 
-  prove every path: List<Locale> { not is_loop(rows, path) } by {
-    if is_loop(rows, path) { never_loops(parents, path) }
+  prove every path: List<Locale> { not is_loop(rows, parents.fence, path) } by {
+    if is_loop(rows, parents.fence, path) { never_loops(parents, path) }
   }
 }
 

@@ -1,9 +1,11 @@
 import ./helpers { row_list, tag, tag_list }
 
-fn lineage(rows: Str, name: Str) -> List<Locale> { Parents.new(row_list(rows)).lineage(tag(name)) }
+fn unfenced(rows: [Row]) -> Parents { Parents.new(rows, Fence.new([])) }
+
+fn lineage(rows: Str, name: Str) -> List<Locale> { unfenced(row_list(rows)).lineage(tag(name)) }
 
 fn refusal(rows: Str) -> Text? {
-  _ = Parents.new(row_list(rows)) catch e { return "{e}" }
+  _ = unfenced(row_list(rows)) catch e { return "{e}" }
   none
 }
 
@@ -49,6 +51,6 @@ test "every small table is refused exactly if climbing it never ends" {
       if at < 6 { has_loop = true }
     }
 
-    if has_loop { expect Parents.new(rows) fails :parent_loop(_) } else { _ = Parents.new(rows) }
+    if has_loop { expect unfenced(rows) fails :parent_loop(_) } else { _ = unfenced(rows) }
   }
 }

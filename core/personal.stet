@@ -225,11 +225,11 @@ fn Matcher.ranked(self, requested: [Locale]) -> List<Contender> {
 fn Matcher.best_reason(self, requests: [Profile], offer: Profile) -> Reason? {
   claim if result is some(reason) {
     reason.position < requests.size
-      and @distance_between(requests[reason.position].full, offer.full) == reason.distance
+      and @distance_between(requests[reason.position], offer) == reason.distance
   }
 
   claim every position, wanted in requests {
-    if @distance_between(wanted.full, offer.full) is some(distance) {
+    if @distance_between(wanted, offer) is some(distance) {
       result is some(reason)
         and (reason.position * @options.later_request + reason.distance, reason.position)
           <= (position * @options.later_request + distance, position)
@@ -238,7 +238,7 @@ fn Matcher.best_reason(self, requests: [Profile], offer: Profile) -> Reason? {
 
   var best: Reason? = none
   for position, wanted in requests {
-    distance = @distance_between(wanted.full, offer.full) else continue
+    distance = @distance_between(wanted, offer) else continue
     reason = Reason { position, distance }
     if best is some(leader) and @cost(leader) <= @cost(reason) { continue }
     best = reason

@@ -1,5 +1,6 @@
 // What the tables say of one locale, and how two locales compare.
 
+import ./naming { Forms }
 import ./parents { reads_alike }
 import ./tables { Tables }
 import ./tags { Locale }
@@ -33,9 +34,12 @@ pub fn Profile.new(tables: Tables, locale: Locale) -> Profile {
   }
 }
 
+pub fn Profile.forms(self) -> Forms { Forms { full: @full, canonical: @canonical } }
+
 // Whether a profile is what these tables say of its locale.
 pub spec fn Profile.is_from(self, tables: Tables) -> Bool {
-  @full == tables.fill_out(@locale)
+  @forms() == tables.naming.forms(@locale)
+    and @full == tables.fill_out(@locale)
     and @canonical == tables.naming.canonical(@locale)
     and @lineage == tables.lineage(@locale)
 }

@@ -5,6 +5,7 @@ import ./naming { Naming }
 import ./parents { Parents, has_loop, is_loop, reads_alike }
 import ./rows { Row, TableError, disagree }
 import ./scripts { Scripts }
+import ./sides { Fence, ParentRow, Side }
 import ./tags { BadTag, Locale, undetermined }
 
 // Tables that have been checked. Several matchers can be made from one.
@@ -32,36 +33,38 @@ pub fn Tables.new(
   // Accepted tables have all the given rows and no others, and their parents don't loop.
   claim if succeeds {
     identical(result.naming, Naming.new(parse_rows(aliases), parse_rows(likely)))
-      and result.parents.holds(read_parents(result.naming, parents))
+      and result.parents.holds(as_locales(read_parents(result.naming, parents)))
+      and identical(result.parents.fence, Fence.new(read_parents(result.naming, parents)))
       and result.distances.holds(read_distances(result.naming, distances))
       and result.scripts.holds(scripts)
-      and not has_loop(read_parents(result.naming, parents))
+      and not has_loop(as_locales(read_parents(result.naming, parents)), result.parents.fence)
   }
 
   // Once the rows are read, they're only refused for a loop that's in them, or two that disagree.
   claim if parse_rows(aliases) returns alias_rows
       and parse_rows(likely) returns likely_rows
       and Naming.new(alias_rows, likely_rows) returns naming
-      and read_parents(naming, parents) returns parent_rows
+      and read_parents(naming, parents) returns parent_sides
       and read_distances(naming, distances) returns distance_rows
       and Scripts.new(scripts) succeeds {
+    (parent_rows, fence) = (as_locales(parent_sides), Fence.new(parent_sides))
     has_conflict = disagree(parent_rows) or distances_disagree(distance_rows)
-    fails == (has_conflict or has_loop(parent_rows))
+    fails == (has_conflict or has_loop(parent_rows, fence))
       and if fails {
         (fails :conflict(_) and has_conflict)
-          or (fails :parent_loop(cycle) and is_loop(parent_rows, cycle))
+          or (fails :parent_loop(cycle) and is_loop(parent_rows, fence, cycle))
       }
   } else {
     fails and not (fails :parent_loop(_))
   }
 
   naming = Naming.new(parse_rows(aliases), parse_rows(likely))
-  parent_rows = read_parents(naming, parents)
+  parent_sides = read_parents(naming, parents)
   distance_rows = read_distances(naming, distances)
   script_table = Scripts.new(scripts)
   Tables {
     naming,
-    parents: Parents.new(parent_rows),
+    parents: Parents.new(as_locales(parent_sides), Fence.new(parent_sides)),
     distances: Distances.new(distance_rows),
     scripts: script_table,
   }
@@ -115,21 +118,32 @@ internal spec fn Tables.may_mix(self, chosen: Locale, locale: Locale) -> Bool {
     or @parents.has_row_into(@fill_out(locale), @lineage(chosen))
 }
 
-fn read_parents(naming: Naming, rows: [(Text, Text)]) -> List<Row> fails BadTag {
+fn read_parents(naming: Naming, rows: [(Text, Text)]) -> List<ParentRow> fails BadTag {
   claim succeeds == (parse_rows(rows) succeeds)
   claim if succeeds {
     result.size == rows.size and every at, row in rows {
       (child, parent) = (Locale.parse(row.0), Locale.parse(row.1))
       result[at].0 == naming.row_side(child)
         and result[at].1
-          == if parent == undetermined { undetermined } else { naming.row_side(parent) }
+          == if parent == undetermined {
+            Side { locale: undetermined }
+          } else {
+            naming.row_side(parent)
+          }
     }
   }
 
   parse_rows(rows).map(((child, parent)) => {
     // Root isn't a language, so an alias for "und" mustn't turn it into one.
-    (naming.row_side(child), if parent == undetermined { parent } else { naming.row_side(parent) })
+    (
+      naming.row_side(child),
+      if parent == undetermined { Side { locale: parent } } else { naming.row_side(parent) },
+    )
   })
+}
+
+fn as_locales(rows: [ParentRow]) -> List<Row> {
+  rows.map(((child, parent)) => (child.locale, parent.locale))
 }
 
 fn read_distances(naming: Naming, rows: [(Text, Text, Distance)]) -> List<DistanceRow>
