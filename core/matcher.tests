@@ -202,3 +202,12 @@ test "Hong Kong's parent isn't Taiwan's when an alias drops HK" {
   expect outcome(tables, "en zh-CN zh-TW", "zh-TW") == "exact [zh-TW, en]"
   expect outcome(tables, "en zh-CN zh-HK", "zh-HK") == "exact [zh-HK, zh-CN, en]"
 }
+
+test "an alias from zh to zh-CN leaves Traditional Chinese its main region" {
+  tables = naming_tables(each("zh>zh-CN", "zh>zh-Hans-CN"), chinese_rows)
+  supported = "en zh-CN zh-HK zh-TW"
+  expect outcome(tables, supported, "zh-HK") == "exact [zh-HK, zh-TW, en]"
+  expect outcome(tables, supported, "zh-Hant") == "equivalent [zh-TW, en]"
+  expect outcome(tables, supported, "zh-Hant-MO") == "high [zh-TW, en]"
+  expect outcome(tables, supported, each("zh", "zh-Hans")) == "equivalent [zh-CN, en]"
+}
