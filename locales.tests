@@ -476,3 +476,32 @@ test "a row for a region that an alias drops covers that locale, and no other re
     expect reason_for(with_distances, other, tag) is none
   }
 }
+
+test "giving a language a region changes nothing in a script that has its own, under any name" (
+  generated: Rows,
+  language: Language,
+  usual_script: Script?,
+  usual_region: Region,
+  script: Script,
+  main_region: Region,
+) {
+  (bare, home) = (Tag { language }, Tag { language, script })
+  likely = [(home, Tag { ..home, region: main_region })] + generated.likely
+  others = generated.aliases.filter(((key, name)) => key != Tag { language: name.language })
+  without = Rows { likely }.with_good_aliases(others)
+  alias = (bare, Tag { language, script: usual_script, region: usual_region })
+  given = Rows { ..without, aliases: [alias] + without.aliases }
+  if given.refusal() is not none { return }
+
+  (plain, built) = (without.tables(), given.tables())
+  for tag in all_tags().filter(tag => tag.script == script) {
+    if plain.lineage(tag.locale())[0] == home.locale() {
+      expect built.fill_out(tag.locale()) == plain.fill_out(tag.locale())
+    }
+  }
+
+  // The bare language still gets the alias's region.
+  alone = Rows { aliases: [alias], likely: likely[..1] }.tables()
+  expect alone.fill_out(bare.locale()).region == alias.1.locale().region
+  expect alone.fill_out(home.locale()) == likely[0].1.locale()
+}
