@@ -38,6 +38,8 @@ Here and below, a plain "chain" is the ordinary one, which `choose` gives.
     script makes me a reader of another.
 15. A row of parents or distances for one region never spreads to other regions just because an
     alias drops that region.
+16. If my likely table gives a script its main region, an alias that adds a region to the bare
+    language never gives a tag that's written with that script another.
 
 ## Other rules
 - Tags ignore case, and may use `_` for `-`. `Locale.parse` refuses variants and extensions, as in
@@ -62,6 +64,8 @@ Here and below, a plain "chain" is the ordinary one, which `choose` gives.
   `("gl", "pt")`. So `("pt-BR", "pt-PT")` isn't a loop.
 - An alias that adds a region as well as a script, such as `("zh", "zh-Hans-CN")`, gives way to a
   region's likely row too. The bare language always gets the alias's script.
+- A usual region gives way to a script's row however the tag comes to have a script and no region.
+  With `("zh", "zh-CN")` and `("zh-HK", "zh-Hant")`, zh-HK has the same region as zh-Hant.
 - Two likely rows that agree once a usual script is added aren't refused. If they disagree without
   it, neither overrules it.
 - An alias may rename the script or region that a likely row guesses, but never removes it. Nor

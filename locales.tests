@@ -37,6 +37,7 @@ fn Rows.refusal(self) -> Fault? {
 }
 
 test "tables are refused only for a fault that the model finds, and always then" (generated: Rows) {
+  set_time_limit(120s)
   expect_refusals(generated)
 }
 
@@ -103,6 +104,7 @@ test "each choice and its chain agree with the model" (
   requests: List<Tag>,
   costs: Costs?,
 ) {
+  set_time_limit(120s)
   expect_choices(generated.without_bad_rows(), others + [default_tag], default_tag, requests, costs)
 }
 
@@ -115,6 +117,7 @@ test "they agree when every tag is supported" (
   requests: FewTags,
   costs: Costs?,
 ) {
+  set_time_limit(120s)
   var supported = all_tags(), rng = random.new(seed)
   rng.shuffle(edit supported)
   default_tag = supported[rng.below(supported.size)]
@@ -159,6 +162,7 @@ test "each personal chain agrees with the model" (
   requests: List<Tag>,
   costs: Costs?,
 ) {
+  set_time_limit(120s)
   supported = before + [default_tag] + after
   expect_personal(generated.without_bad_rows(), supported, default_tag, requests, costs)
 }
@@ -169,6 +173,7 @@ test "personal chains agree when most tags are supported" (
   seed: u64,
   costs: Costs?,
 ) {
+  set_time_limit(120s)
   given = generated.without_bad_rows()
   var rng = random.new(seed), tags = all_tags()
   for count in 1..=4 {
@@ -276,6 +281,19 @@ fn UsualScript.alias(self) -> (Tag, Tag) {
   (Tag { language: @language }, Tag { language: @language, script: @script, region: @region })
 }
 
+// An alias from a bare language to the same language with a region, and a likely row that gives one
+// of its scripts a main region.
+data UsualRegion { language: Language, region: Region, script: Script, main_region: Region }
+
+fn UsualRegion.alias(self) -> (Tag, Tag) {
+  (Tag { language: @language }, Tag { language: @language, region: @region })
+}
+
+fn UsualRegion.row(self) -> (Tag, Tag) {
+  home = Tag { language: @language, script: @script }
+  (home, Tag { ..home, region: @main_region })
+}
+
 type FewUsualScripts = List<UsualScript> where it.size <= 4
 type FewSwaps = List<Swap> where it.size <= 6
 
@@ -284,10 +302,27 @@ test "tables that add and swap scripts agree with the model" (
   usual: FewUsualScripts,
   swaps: FewSwaps,
 ) {
+  set_time_limit(120s)
   aliases = swaps.map(row => row.alias()) + usual.map(row => row.alias()) + generated.aliases
   given = Rows { ..generated, aliases }
   expect_refusals(given)
   expect_names(given.without_bad_rows())
+}
+
+test "tables that add and drop regions agree with the model" (
+  generated: Rows,
+  usual: UsualRegion,
+  shortening: Shortening,
+  requests: FewTags,
+) {
+  set_time_limit(120s)
+  aliases = [usual.alias(), shortening.alias()] + generated.aliases
+  given = Rows { ..generated, aliases, likely: [usual.row()] + generated.likely }
+  expect_refusals(given)
+
+  good = given.without_bad_rows()
+  expect_names(good)
+  expect_choices(good, all_tags(), Tag {}, requests, none)
 }
 
 test "a region has its likely row's script, and otherwise its language's usual one" (

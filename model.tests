@@ -93,13 +93,17 @@ fn Rows.names(self, tag: Tag) -> List<Tag> {
 
 fn Rows.current(self, tag: Tag) -> Tag { @names(tag).last() else tag }
 
-// Leaves out each alias from a bare language to the same language with a script.
-pub fn Rows.without_usual_scripts(self) -> Rows {
-  aliases = @aliases.filter(((key, name)) => {
-    key == und or key != Tag { language: name.language } or name.script is none
-  })
+// Whether an alias is from a bare language to the same language.
+fn is_usual(alias: (Tag, Tag)) -> Bool {
+  alias.0 != und and alias.0 == Tag { language: alias.1.language }
+}
 
-  Rows { ..self, aliases }
+pub fn Rows.without_usual_scripts(self) -> Rows {
+  Rows { ..self, aliases: @aliases.filter(alias => not is_usual(alias) or alias.1.script is none) }
+}
+
+fn Rows.without_usual_regions(self) -> Rows {
+  Rows { ..self, aliases: @aliases.filter(alias => not is_usual(alias) or alias.1.region is none) }
 }
 
 // Returns the new name and the old script of each alias that swaps a script for a region.
@@ -191,12 +195,18 @@ fn Names.new(written: Rows) -> Names {
   Names { written, implying, likely: written.current_likely(implying) }
 }
 
-// The ways to read a tag. `regional` is as if no alias gave a bare language a script.
-data Reader { usual: Names, regional: Names }
+fn Names.undisputed(self) -> Names { Names { ..self, likely: agreed(@likely) } }
+
+// The ways to read a tag. `regional` is as if no alias gave a bare language a script, and `plain`
+// as if none gave it a region either.
+data Reader { usual: Names, regional: Names, plain: Names }
 
 fn Rows.reader(self) -> Reader {
-  regional = Names.new(@without_usual_scripts())
-  Reader { usual: Names.new(self), regional: Names { ..regional, likely: agreed(regional.likely) } }
+  Reader {
+    usual: Names.new(self),
+    regional: Names.new(@without_usual_scripts()).undisputed(),
+    plain: Names.new(@without_usual_scripts().without_usual_regions()).undisputed(),
+  }
 }
 
 // A side of a row under its current name, and the region that it named if an alias dropped that.
@@ -243,8 +253,15 @@ fn agreed(rows: [(Tag, Tag)]) -> List<(Tag, Tag)> {
 }
 
 // The usual script has no say where a likely row for a tag's language and region gives one, or the
-// tag keeps its own.
+// tag keeps its own. Nor has the usual region, where a row for its language and script gives one.
 fn Reader.names_for(self, tag: Tag) -> read Names {
+  languages = (@plain.written.names(tag) + [@plain.fill_out(tag)]).map(name => name.language)
+  meets_usual_region = @usual.written.aliases.any(alias => {
+    is_usual(alias) and alias.1.region is not none and languages.has(alias.0.language)
+  })
+
+  if meets_usual_region and @plain.has_main_region(tag) { return @plain }
+
   region = @regional.written.current(tag).region
   home = Tag { language: @regional.fill_out(tag).language, region }
   has_row = @regional.likely.any(((key, guess)) => key == home and guess.script is not none)
@@ -257,6 +274,14 @@ fn Reader.fill_out(self, tag: Tag) -> Tag { @names_for(tag).fill_out(tag) }
 
 fn Names.fill_out(self, tag: Tag) -> Tag {
   guess_parts(@likely, @written.respelled(tag, @implying))
+}
+
+fn Names.has_main_region(self, tag: Tag) -> Bool {
+  name = @written.respelled(tag, @implying)
+  homes = [name, Tag { ..name, language: @fill_out(tag).language }]
+  name.script is not none
+    and name.region is none
+    and @likely.any(((key, guess)) => homes.has(key) and guess.region is not none)
 }
 
 fn guess_parts(likely: [(Tag, Tag)], start: Tag) -> Tag {

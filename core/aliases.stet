@@ -29,14 +29,25 @@ pub fn Aliases.new(rows: [Row]) -> Aliases fails TableError {
 // Returns the aliases without those that give a language its usual script, as from zh to zh-Hans.
 pub fn Aliases.without_usual_scripts(self) -> Aliases {
   var rows = copy @rows
-  rows.retain((old_name, new_name) => not gives_usual_script(old_name, new_name))
+  rows.retain((old_name, new_name) => not is_usual(old_name, new_name) or new_name.script is none)
   Aliases { rows }
 }
 
-fn gives_usual_script(old_name: Locale, new_name: Locale) -> Bool {
-  new_name.language is not none
-    and new_name.script is not none
-    and old_name == Locale { language: new_name.language }
+// Returns the aliases without those that give a language its usual region, as from zh to zh-CN.
+pub fn Aliases.without_usual_regions(self) -> Aliases {
+  var rows = copy @rows
+  rows.retain((old_name, new_name) => not is_usual(old_name, new_name) or new_name.region is none)
+  Aliases { rows }
+}
+
+pub fn Aliases.has_usual_region(self, language: Subtag?) -> Bool {
+  new_name = @rows.get(Locale { language }) else return false
+  is_usual(Locale { language }, new_name) and new_name.region is not none
+}
+
+// Whether an alias leads from a bare language to the same language.
+fn is_usual(old_name: Locale, new_name: Locale) -> Bool {
+  new_name.language is not none and old_name == Locale { language: new_name.language }
 }
 
 pub fn Aliases.drops_a_script(self) -> Bool {

@@ -39,6 +39,11 @@ pub fn Likely.has_regional_script(self, locale: Locale) -> Bool {
   locale.region is not none and @rows.get(Locale { ..locale, script: none })?.script is not none
 }
 
+// Whether a row for just this locale gives a region.
+pub fn Likely.has_main_region(self, locale: Locale) -> Bool {
+  @rows.get(locale)?.region is not none
+}
+
 // Applies the most specific row that adds anything.
 fn Likely.fill_once(self, locale: Locale) -> Locale {
   for key in locale.patterns() {

@@ -8,13 +8,19 @@ import ./sides { Side }
 import ./swaps { Swaps }
 import ./tags { Locale }
 
-// An alias from zh to zh-Hans only gives a language's usual script. So a locale that has a script
-// from its region's row, or keeps one that's swapped, is read as if there were no such aliases.
+// An alias from zh to zh-Hans only gives a language's usual script, and one from zh to zh-CN its
+// usual region. A locale that comes by that part in another way is read as if there were no such
+// aliases.
 pub type Naming {
   usual: Reading,
 
-  // The tables without those aliases, or none if they have none.
+  // The tables without the usual scripts, or none if they have none. It's for a locale that has a
+  // script from its region's row, or keeps one that's swapped.
   regional: Reading?,
+
+  // The tables without either kind, or none if they have no usual regions. It's for a locale that
+  // has a region from its script's row.
+  plain: Reading?,
 }
 
 // Some aliases, and the likely parts under the names that they give.
@@ -28,9 +34,9 @@ pub fn Naming.new(alias_rows: [Row], likely_rows: [Row]) -> Naming fails TableEr
       and result.usual.likely.holds(current_rows(result.usual.renamer, likely_rows))
   }
 
-  claim if succeeds and result.regional is some(regional) {
-    identical(regional.renamer.swaps, all_swaps)
-      and regional.likely.holds(undisputed(current_rows(regional.renamer, likely_rows)))
+  claim if succeeds {
+    has_rows(result.regional, all_swaps, likely_rows)
+      and has_rows(result.plain, all_swaps, likely_rows)
   }
 
   claim if Aliases.new(alias_rows) returns aliases {
@@ -47,13 +53,32 @@ pub fn Naming.new(alias_rows: [Row], likely_rows: [Row]) -> Naming fails TableEr
   swaps = Swaps.new(alias_rows, likely_rows)
   renamer = new_renamer(aliases, swaps, likely_rows)
   usual = Reading { renamer, likely: Likely.new(current_rows(renamer, likely_rows)) }
-  others = aliases.without_usual_scripts()
-  if others == aliases { return Naming { usual, regional: none } }
+  var naming = Naming { usual, regional: none, plain: none }
+  (no_scripts, no_regions) = (aliases.without_usual_scripts(), aliases.without_usual_regions())
+  if no_scripts != aliases {
+    naming.regional = other_reading(no_scripts, swaps, likely_rows)
+  }
 
-  // Rows that agree once they have the usual script, as zh-SG and zh-Hans-SG do, are left to it.
-  regional = new_renamer(others, swaps, likely_rows)
-  likely = Likely.new(undisputed(current_rows(regional, likely_rows)))
-  Naming { usual, regional: Reading { renamer: regional, likely } }
+  if no_regions != aliases {
+    naming.plain = other_reading(no_regions.without_usual_scripts(), swaps, likely_rows)
+  }
+
+  naming
+}
+
+// Rows that agree once they have the usual script, as zh-SG and zh-Hans-SG do, are left to it.
+fn other_reading(aliases: Aliases, swaps: Swaps, rows: [Row]) -> Reading {
+  claim succeeds and has_rows(result, swaps, rows)
+
+  renamer = new_renamer(aliases, swaps, rows)
+  Reading { renamer, likely: Likely.new(undisputed(current_rows(renamer, rows))) }
+}
+
+spec fn has_rows(other: Reading?, swaps: Swaps, rows: [Row]) -> Bool {
+  if other is some(reading) {
+    identical(reading.renamer.swaps, swaps)
+      and reading.likely.holds(undisputed(current_rows(reading.renamer, rows)))
+  }
 }
 
 // Whether a script is implied is asked of rows that have kept all of theirs. Otherwise aliases from
@@ -176,7 +201,22 @@ fn Reading.forms(self, locale: Locale) -> Forms {
   Forms { full, canonical: Locale { ..full, region: current.region } }
 }
 
+// Whether a locale has a script and no region until it meets a usual one, and a row for its
+// language and script gives one. The language may be guessed.
+fn Naming.has_own_region(self, plain: Reading, locale: Locale) -> Bool {
+  current = plain.renamer.current(locale)
+  if current.script is none or current.region is not none { return false }
+
+  home = Locale { ..current, language: plain.likely.fill(current).language }
+  (plain.likely.has_main_region(current) or plain.likely.has_main_region(home))
+    and (plain.renamer.aliases.names(locale) + [home]).any(
+      name => @usual.renamer.aliases.has_usual_region(name.language)
+    )
+}
+
 fn Naming.reading(self, locale: Locale) -> read Reading {
+  if @plain is some(plain) and @has_own_region(plain, locale) { return plain }
+
   regional = @regional else return @usual
   has_own_script = regional.likely.has_regional_script(regional.forms(locale).canonical)
     or regional.renamer.swaps.is_swapped(regional.renamer.aliases.names(locale))

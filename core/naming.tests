@@ -156,3 +156,36 @@ expect filled("sr-Latn>sr sr-ME>sr-Cyrl-ME", "sr>sr-Cyrl sr-ME>sr-Latn", "sr-Lat
 
 expect filled("sr-Latn>sr sr>sr-Cyrl", "sr>sr-Cyrl-RS sr-Latn>sr-Latn-RS", "sr-Latn")
   == "sr-Cyrl-RS"
+
+test "a usual region gives way to a script's row, however the tag or the row comes by its name" {
+  (aliases, likely, name) = each(
+    ("cmn>zh", "zh-Hant>zh-Hant-TW", "cmn-Hant"),
+    ("cmn>zh", "cmn-Hant>cmn-Hant-TW", "zh-Hant"),
+    ("zh-TW>zh-Hant", "zh-Hant>zh-Hant-TW", "zh-Hant-TW"),
+    ("yue>zh-Hant", "zh-Hant>zh-Hant-TW", "yue"),
+    ("zh-Hant>zh", "zh-Hant>zh-Hant-TW", "zh-Hant"),
+    ("sr>sr-Cyrl", "zh>zh-Hans-CN zh-Hant>zh-Hant-TW", "zh-Hant"),
+    ("", "und>zh zh-Hant>zh-Hant-TW", "und-Hant"),
+  )
+
+  expect filled(each("zh>zh-CN ", "zh>zh-Hans-CN ") + aliases, likely, name) == "zh-Hant-TW"
+}
+
+test "a usual region stands for the bare language, and where no row for the script gives one" {
+  usual = each("zh>zh-CN", "zh>zh-Hans-CN")
+  expect filled(usual, "zh>zh-Hans zh-Hans>zh-Hans-SG", "zh") == "zh-Hans-CN"
+  expect filled(usual, "zh>zh-Hans zh-Hans>zh-Hans-SG", "zh-Hans") == "zh-Hans-SG"
+  expect filled(usual, each("zh>zh-Hant-TW", "zh-Hant>zh-Hant"), "zh-Hant") == "zh-Hant-CN"
+}
+
+test "an alias that changes the language or names a script still gives its region" {
+  expect filled("zh>zh-CN cmn>zh-SG", "zh-Hant>zh-Hant-TW", "cmn-Hant") == "zh-Hant-SG"
+  expect filled("zh>zh-CN zh-Hant>zh-Hant-HK", "zh-Hant>zh-Hant-TW", "zh-Hant") == "zh-Hant-HK"
+}
+
+test "another language's usual region changes nothing" {
+  aliases = each("", "es>es-ES ") + "zh>zh-Hans zh-Hans-TW>zh-Hans und-MO>und-HK zh-HK>zh-Hant"
+  likely = "zh-TW>zh-Hant zh-Hans>zh-Hans-CN zh-Hant>zh-Hant-TW"
+  expect filled(aliases, likely, "zh-TW") == "zh-Hant-TW"
+  expect filled(aliases, likely, "zh-MO") == "zh-Hans-CN"
+}
