@@ -211,3 +211,11 @@ test "an alias from zh to zh-CN leaves Traditional Chinese its main region" {
   expect outcome(tables, supported, "zh-Hant-MO") == "high [zh-TW, en]"
   expect outcome(tables, supported, each("zh", "zh-Hans")) == "equivalent [zh-CN, en]"
 }
+
+test "Macao keeps its likely script when further aliases drop its region" {
+  aliases = each("zh>zh-Hans", "zh>zh-Hans-CN") + " und-MO>und-HK zh-HK>zh-Hant"
+  tables = naming_tables(aliases, "zh-MO>zh-Hant-MO zh-HK>zh-Hant-HK")
+  expect outcome(tables, "en zh-Hans zh-Hant", each("zh-MO", "zh-HK")) == "equivalent [zh-Hant, en]"
+  expect outcome(tables, "en zh-Hans zh-Hant", "zh") == "equivalent [zh-Hans, en]"
+  expect outcome(tables, "en zh-Hans zh-Hant", "zh-SG") == "high [zh-Hans, en]"
+}
