@@ -359,6 +359,27 @@ test "giving a language a script changes nothing in a region that has its own, u
   }
 }
 
+test "a usual script never takes from a region the script that its row gives" (
+  generated: Rows,
+  usual: UsualScript,
+  region: Region,
+  script: Script,
+  shortening: Shortening,
+) {
+  home = Tag { language: usual.language, region }
+  likely = [(home, Tag { ..home, script })] + generated.likely
+  dropping = Shortening { ..shortening, language: usual.language }.alias()
+  others = generated.aliases.filter(((key, name)) => key != Tag { language: name.language })
+  without = Rows { likely }.with_good_aliases([dropping] + others)
+  given = Rows { ..without, aliases: [usual.alias()] + without.aliases }
+
+  // Another alias may give the region another script, but this one mustn't.
+  expected = Tag { script }.locale().script
+  if given.refusal() is none and without.tables().fill_out(home.locale()).script == expected {
+    expect given.tables().fill_out(home.locale()).script == expected
+  }
+}
+
 data Swap { language: Language, script: Script, region: Region }
 
 fn Swap.alias(self) -> (Tag, Tag) {
