@@ -64,6 +64,9 @@ Here and below, a plain "chain" is the ordinary one, which `choose` gives.
   `("gl", "pt")`. So `("pt-BR", "pt-PT")` isn't a loop.
 - An alias that adds a region as well as a script, such as `("zh", "zh-Hans-CN")`, gives way to a
   region's likely row too. The bare language always gets the alias's script.
+- A region's row overrules a usual script even if a further alias drops that region. Of several
+  regions that a tag has on the way, the first with a row counts. The tag then has the script that
+  it would have without the usual one.
 - A usual region gives way to a script's row however the tag comes to have a script and no region.
   With `("zh", "zh-CN")` and `("zh-HK", "zh-Hant")`, zh-HK has the same region as zh-Hant.
 - Two likely rows that agree once a usual script is added aren't refused. If they disagree without

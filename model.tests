@@ -252,25 +252,50 @@ fn agreed(rows: [(Tag, Tag)]) -> List<(Tag, Tag)> {
   rows.filter(row => rows.all(other => other.0 != row.0 or other.1 == row.1))
 }
 
-// The usual script has no say where a likely row for a tag's language and region gives one, or the
-// tag keeps its own. Nor has the usual region, where a row for its language and script gives one.
-fn Reader.names_for(self, tag: Tag) -> read Names {
-  languages = (@plain.written.names(tag) + [@plain.fill_out(tag)]).map(name => name.language)
-  meets_usual_region = @usual.written.aliases.any(alias => {
-    is_usual(alias) and alias.1.region is not none and languages.has(alias.0.language)
-  })
+// Returns the names by which to read a tag, and the spelling to read.
+fn Reader.reading(self, tag: Tag) -> (read Names, Tag) {
+  if @has_own_region(tag) { return (@plain, tag) }
+  if @has_own_script(tag) { return (@regional, tag) }
+  if not @loses_row(tag) { return (@usual, tag) }
 
-  if meets_usual_region and @plain.has_main_region(tag) { return @plain }
-
-  region = @regional.written.current(tag).region
-  home = Tag { language: @regional.fill_out(tag).language, region }
-  has_row = @regional.likely.any(((key, guess)) => key == home and guess.script is not none)
-  keeps_script =
-    @regional.written.losing_script(tag).any(name => @regional.written.is_swapped(name))
-  if (region is not none and has_row) or keeps_script { @regional } else { @usual }
+  new_name = @regional.written.respelled(tag, @regional.implying)
+  is_same = @usual.fill_out(new_name).script == @regional.fill_out(tag).script
+  if is_same { (@usual, new_name) } else { (@regional, tag) }
 }
 
-fn Reader.fill_out(self, tag: Tag) -> Tag { @names_for(tag).fill_out(tag) }
+// The usual region has no say where a likely row for a tag's language and script gives one.
+fn Reader.has_own_region(self, tag: Tag) -> Bool {
+  languages = (@plain.written.names(tag) + [@plain.fill_out(tag)]).map(name => name.language)
+  @plain.has_main_region(tag) and @usual.written.aliases.any(alias => {
+    is_usual(alias) and alias.1.region is not none and languages.has(alias.0.language)
+  })
+}
+
+// The usual script has no say where a likely row for a tag's language and region gives one, or the
+// tag keeps its own.
+fn Reader.has_own_script(self, tag: Tag) -> Bool {
+  written = @regional.written
+  home = Tag { language: @regional.fill_out(tag).language, region: written.current(tag).region }
+  @regional.row_script(home) is not none
+    or written.losing_script(tag).any(name => written.is_swapped(name))
+}
+
+// Whether a usual script overrules the row of the first region on a tag's way that has one.
+fn Reader.loses_row(self, tag: Tag) -> Bool {
+  by_row = @regional.written.names(tag).filter_map(name => @regional.row_script(name)).first()
+  script = @usual.fill_out(tag).script
+  by_row is not none and script != by_row and script != @regional.fill_out(tag).script
+}
+
+fn Names.row_script(self, tag: Tag) -> Script? {
+  if tag.region is none { return none }
+  @likely.first_where(row => row.0 == Tag { ..tag, script: none })?.1.script
+}
+
+fn Reader.fill_out(self, tag: Tag) -> Tag {
+  (names, spelling) = @reading(tag)
+  names.fill_out(spelling)
+}
 
 fn Names.fill_out(self, tag: Tag) -> Tag {
   guess_parts(@likely, @written.respelled(tag, @implying))
@@ -299,14 +324,15 @@ fn guess_parts(likely: [(Tag, Tag)], start: Tag) -> Tag {
 
 // A tag under its current name, with its language and script filled in but not its region.
 fn Reader.with_script(self, tag: Tag) -> Tag {
-  Tag { ..@fill_out(tag), region: @names_for(tag).written.current(tag).region }
+  (names, spelling) = @reading(tag)
+  Tag { ..names.fill_out(spelling), region: names.written.current(spelling).region }
 }
 
 // A side that's written with no region has none, if it had none under some name in its final
 // language and script.
 fn Reader.side(self, written: Tag) -> Side {
   tag = @with_script(written)
-  names = @names_for(written).written.names(written)
+  names = @reading(written).0.written.names(written)
   if written.region is not none {
     regions = names.filter_map(name => name.region)
     return Side { tag, dropped: if tag.region is none { regions.last() } else { none } }

@@ -1,7 +1,7 @@
 // Guesses the parts that a locale leaves out.
 
 import ./rows { Row, TableError, disagree, index_rows, is_index_of }
-import ./tags { Locale, undetermined }
+import ./tags { Locale, Subtag, undetermined }
 
 pub type Likely { rows: Map<Locale, Locale> }
 
@@ -34,9 +34,9 @@ pub fn Likely.fill(self, locale: Locale) -> Locale {
   @fill_once(@fill_once(locale))
 }
 
-// Whether a row for just this locale's language and region gives a script.
-pub fn Likely.has_regional_script(self, locale: Locale) -> Bool {
-  locale.region is not none and @rows.get(Locale { ..locale, script: none })?.script is not none
+// Returns the script that a row for just this locale's language and region gives.
+pub fn Likely.regional_script(self, locale: Locale) -> Subtag? {
+  if locale.region is none { none } else { @rows.get(Locale { ..locale, script: none })?.script }
 }
 
 // Whether a row for just this locale gives a region.

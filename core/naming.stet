@@ -214,16 +214,38 @@ fn Naming.has_own_region(self, plain: Reading, locale: Locale) -> Bool {
     )
 }
 
-fn Naming.reading(self, locale: Locale) -> read Reading {
-  if @plain is some(plain) and @has_own_region(plain, locale) { return plain }
+// Returns the reading that a locale calls for, and the name under which to read it.
+fn Naming.reading(self, locale: Locale) -> (read Reading, Locale) {
+  if @plain is some(plain) and @has_own_region(plain, locale) { return (plain, locale) }
 
-  regional = @regional else return @usual
-  has_own_script = regional.likely.has_regional_script(regional.forms(locale).canonical)
-    or regional.renamer.swaps.is_swapped(regional.renamer.aliases.names(locale))
-  if has_own_script { regional } else { @usual }
+  regional = @regional else return (@usual, locale)
+  names = regional.renamer.aliases.names(locale)
+  own = regional.forms(locale).canonical
+  if regional.likely.regional_script(own) is not none or regional.renamer.swaps.is_swapped(names) {
+    return (regional, locale)
+  }
+
+  // A region's row still counts if an alias has dropped that region, as from zh-HK to zh-Hant.
+  by_rows = names.filter_map(name => regional.likely.regional_script(name))
+  if by_rows.is_empty() or [own.script, some(by_rows[0])].has(@usual.forms(locale).full.script) {
+    return (@usual, locale)
+  }
+
+  // Where it can, the locale stays the same as its new name, which may be given a usual region.
+  new_name = regional.renamer.current(locale)
+  if @usual.forms(new_name).full.script == own.script {
+    (@usual, new_name)
+  } else {
+    (regional, locale)
+  }
 }
 
-pub fn Naming.forms(self, locale: Locale) -> Forms { @reading(locale).forms(locale) }
+pub fn Naming.forms(self, locale: Locale) -> Forms {
+  claim result.canonical == Locale { ..result.full, region: result.canonical.region }
+
+  (reading, name) = @reading(locale)
+  reading.forms(name)
+}
 
 pub fn Naming.fill_out(self, locale: Locale) -> Locale { @forms(locale).full }
 
@@ -235,8 +257,8 @@ pub fn Naming.row_side(self, written: Locale) -> Side {
   // No alias turns a side that names a region into one for every region.
   claim written.region is none or (result.locale.region else result.dropped_region) is not none
 
-  reading = @reading(written)
-  exact = reading.forms(written).canonical
+  (reading, spelling) = @reading(written)
+  exact = reading.forms(spelling).canonical
   names = reading.renamer.aliases.names(written)
   if written.region is none {
     general = Locale { ..exact, region: none }

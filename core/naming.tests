@@ -189,3 +189,18 @@ test "another language's usual region changes nothing" {
   expect filled(aliases, likely, "zh-TW") == "zh-Hant-TW"
   expect filled(aliases, likely, "zh-MO") == "zh-Hans-CN"
 }
+
+test "a usual script gives way to the row of any region that a tag has on the way" {
+  (aliases, likely) = each(
+    ("und-MO>und-HK zh-HK>zh-Hant", "zh-MO>zh-Hant"),
+    ("und-MO>und-HK zh-HK>zh-Hant", "zh-HK>zh-Hant"),
+    ("und-MO>und-HK zh-HK>zh-Hant zh-Hant>zh-Hant-TW", "zh-MO>zh-Hant"),
+    ("und-MO>und-HK zh-HK>zh-Hant es>es-ES", "zh-MO>zh-Hant zh-Hans>zh-Hans-CN"),
+    ("zh-MO>zh", "zh-MO>zh-Hant"),
+  )
+
+  expect tag(filled("zh>zh-Hans {aliases}", likely, "zh-MO")).script == tag("zh-Hant").script
+}
+
+// Here the usual script agrees with Macao's row, so it has nothing to give way to.
+expect filled("zh>zh-Hans und-MO>und-HK zh-HK>zh-Hant", "zh-MO>zh-Hans", "zh-MO") == "zh-Hans"
