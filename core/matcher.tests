@@ -1,4 +1,5 @@
-import ./helpers { naming_tables, sample_tables, tag, tag_list }
+import ./helpers { naming_tables, row_list, sample_tables, tag, tag_list }
+import ./naming { Naming }
 
 // The last supported locale is the default.
 fn choice(supported: Str, requested: Str, options: Options = Options {}) -> Choice {
@@ -218,4 +219,19 @@ test "Macao keeps its likely script when further aliases drop its region" {
   expect outcome(tables, "en zh-Hans zh-Hant", each("zh-MO", "zh-HK")) == "equivalent [zh-Hant, en]"
   expect outcome(tables, "en zh-Hans zh-Hant", "zh") == "equivalent [zh-Hans, en]"
   expect outcome(tables, "en zh-Hans zh-Hant", "zh-SG") == "high [zh-Hans, en]"
+}
+
+test "likely rows that agree are accepted when their keys have one new name" {
+  (aliases, likely) = ("zh>zh-Hans zh-CN>zh-Hans", "zh>zh-Hans-CN zh-CN>zh-Hans-CN")
+  expect outcome(naming_tables(aliases, likely), "en zh-Hans", each("zh", "zh-CN"))
+    == "equivalent [zh-Hans, en]"
+
+  at_odds = each("{likely} zh-TW>zh-Hant-TW zh-TW>zh-Hans-TW", "zh>zh-Hans-CN zh-CN>zh-Hant-CN")
+  expect Naming.new(row_list(aliases), row_list(at_odds)) fails :conflict(_)
+}
+
+test "likely rows that agree are accepted when a usual region leads them to one name" {
+  tables = naming_tables("zh>zh-CN zh-HK>zh-Hant", "zh-HK>zh-Hant-HK zh-Hant>zh-Hant-TW")
+  expect outcome(tables, "en zh-CN zh-Hant", "zh") == "equivalent [zh-CN, en]"
+  expect outcome(tables, "en zh-CN zh-Hant", "zh-HK") == "equivalent [zh-Hant, en]"
 }
