@@ -561,3 +561,12 @@ test "giving a language a region changes nothing in a script that has its own, u
   expect alone.fill_out(bare.locale()).region == alias.1.locale().region
   expect alone.fill_out(home.locale()) == likely[0].1.locale()
 }
+
+test "likely rows that give the very same locale are accepted beside any good aliases" (
+  generated: Rows,
+  keys: List<Tag>,
+  guess: Tag,
+) {
+  aliases = Rows { aliases: generated.aliases }.without_bad_rows().aliases
+  expect Rows { aliases, likely: keys.map(key => (key, guess)) }.refusal() is none
+}

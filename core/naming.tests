@@ -1,3 +1,4 @@
+import random
 import ./helpers { row_list, tag }
 
 test "aliases apply before the gaps are filled" {
@@ -204,3 +205,28 @@ test "a usual script gives way to the row of any region that a tag has on the wa
 
 // Here the usual script agrees with Macao's row, so it has nothing to give way to.
 expect filled("zh>zh-Hans und-MO>und-HK zh-HK>zh-Hant", "zh-MO>zh-Hans", "zh-MO") == "zh-Hans"
+
+// Each of these aliases and rows is true of Chinese, so no set of them disagrees.
+const true_aliases =
+  "zh>zh-Hans zh>zh-CN zh>zh-Hans-CN zh-CN>zh-Hans zh-SG>zh-Hans zh-CN>zh zh-Hans>zh zh-Hans>zh-CN "
+    + "zh-TW>zh-Hant zh-HK>zh-Hant zh-MO>zh-Hant zh-MO>zh-HK und-MO>und-HK zh-Hant>zh-TW "
+    + "zh-Hant-TW>zh-TW zh-TW>zh-Hant-TW zh-Hant>zh-Hant-TW cmn>zh cmn>zh-CN cmn-Hant>zh-TW"
+
+const true_rows =
+  "zh>zh-Hans-CN zh-CN>zh-Hans-CN zh-SG>zh-Hans-SG zh-TW>zh-Hant-TW zh-HK>zh-Hant-HK "
+    + "zh-MO>zh-Hant-MO zh-Hans>zh-Hans-CN zh-Hant>zh-Hant-TW cmn>cmn-Hans-CN cmn-Hant>cmn-Hant-TW"
+
+test "true rows are accepted beside any true aliases, and their tags have their scripts" (
+  seed: u64,
+) {
+  var rng = random.new(seed), aliases = row_list(true_aliases), likely = row_list(true_rows)
+  for _ in 0..20 {
+    rng.shuffle(edit aliases)
+    rng.shuffle(edit likely)
+    (some_aliases, some_rows) = (aliases[..rng.below(7)], likely[..rng.below(likely.size + 1)])
+    _ = Aliases.new(some_aliases) catch _ { continue }
+
+    naming = Naming.new(some_aliases, some_rows)
+    for (key, guess) in some_rows { expect naming.fill_out(key).script == guess.script }
+  }
+}
