@@ -54,6 +54,11 @@ Here and below, a plain "chain" is the ordinary one, which `choose` gives.
 - A row of likely parts for an old name counts for the new name, unless that has a row of its own
   or the old name has all three parts. In the other tables, rows for an old name and a new one are
   refused if they disagree.
+- A likely row doesn't count for the names that come after one with all three parts, if that one's
+  script or region isn't what the row guesses.
+- Likely rows for several old names add up under their new name, and are refused only if they give
+  different values for one part. A row that repeats its key's region, as `("zh-HK", "zh-Hant-HK")`
+  does, gives the new name none. Two rows that are written for one key have to give the same parts.
 - An alias that only adds a region, such as `("es", "es-ES")`, doesn't narrow the rows for es. They
   still cover es-MX, and es is still es-ES's parent.
 - With the alias `("pt-BR", "pt")`, a row of parents or distances for pt-BR covers pt-BR and pt. It

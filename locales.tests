@@ -440,6 +440,8 @@ test "such an alias counts as a likely row for its region" (
     return
   }
 
+  if given.hides_a_part() or given.without_usual_scripts().hides_a_part() { return }
+
   (implied, written) = (given.tables(), spelled_out.tables())
   for locale in as_locales(all_tags()) {
     expect implied.fill_out(locale) == written.fill_out(locale)

@@ -43,6 +43,8 @@ fn Tag.vagueness(self) -> (Bool, Bool, Bool) {
   (@language is none, @script is none, @region is none)
 }
 
+fn Tag.is_whole(self) -> Bool { @vagueness() == (false, false, false) }
+
 fn Tag.without_parts_of(self, key: Tag) -> Tag {
   Tag {
     language: if key.language is none { @language } else { none },
@@ -165,21 +167,58 @@ fn Rows.under_current_names(
     (key, @respelled(guess, implying).filled_from(kept))
   })
 
-  regional = @without_usual_scripts()
-  inherited = own
-    .filter(((key, _)) => key.vagueness() != (false, false, false))
-    .flat_map(((key, guess)) => {
-      partial = @names(key).filter(name => name.vagueness() != (false, false, false))
-      (regional.names(key) + partial).map(name => (name, guess))
-    })
+  plain = @without_usual_scripts().without_usual_regions()
+  var inherited = List<(Tag, Tag)>()
+  for at, (key, written) in likely {
+    if key.is_whole() { continue }
 
-  own + giving_way_to(own, inherited)
+    // A row that only repeats its key's region lends none.
+    is_repeated = key.region is not none and written.filled_from(key).region == key.region
+    guess = if is_repeated { own[at].1.without_region() } else { own[at].1 }
+    partial = @names_for_row(key, guess).filter(name => not name.is_whole())
+    inherited += (plain.names_for_row(key, guess) + partial).map(name => (name, guess))
+  }
+
+  own + completing_each_other(giving_way_to(own, inherited))
+}
+
+// A row goes no further than a name that has every part, if its script or region isn't the guess's.
+fn Rows.names_for_row(self, key: Tag, guess: Tag) -> List<Tag> {
+  var names = List<Tag>()
+  for name in @names(key) {
+    names.push(name)
+    if name.is_whole() and not name.fits(Tag { ..guess, language: none }) { break }
+  }
+
+  names
+}
+
+fn completing_each_other(rows: [(Tag, Tag)]) -> List<(Tag, Tag)> {
+  rows.map(((key, guess)) => {
+    var fuller = guess
+    for other in rows {
+      if other.0 == key { fuller = fuller.filled_from(other.1) }
+    }
+
+    (key, fuller)
+  })
 }
 
 fn Rows.current_likely(self, implying: List<(Tag, Tag)>?) -> List<(Tag, Tag)> {
   said = giving_way_to(@likely, agreed(@swaps()))
   implied = giving_way_to(@likely, agreed(@under_current_names(said, implying)))
   implied + giving_way_to(implied, @under_current_names(@likely, implying))
+}
+
+// Whether a row that a swap implies meets an old name's row under a further name, and outranks it
+// though it says less. Two written rows would add up there.
+pub fn Rows.hides_a_part(self) -> Bool {
+  implying = Names.new(self).implying
+  said = giving_way_to(@likely, agreed(@swaps()))
+  lent = giving_way_to(said + @likely, @under_current_names(said, implying))
+  @under_current_names(@likely, implying).any(((key, guess)) => {
+    lent.any(row => row.0 == key and row.1.filled_from(guess) != row.1)
+  })
 }
 
 fn giving_way_to(others: [(Tag, Tag)], rows: [(Tag, Tag)]) -> List<(Tag, Tag)> {

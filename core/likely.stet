@@ -48,12 +48,7 @@ pub fn Likely.has_main_region(self, locale: Locale) -> Bool {
 fn Likely.fill_once(self, locale: Locale) -> Locale {
   for key in locale.patterns() {
     guess = @rows.get(key) else continue
-    fuller = Locale {
-      language: locale.language else guess.language,
-      script: locale.script else guess.script,
-      region: locale.region else guess.region,
-    }
-
+    fuller = locale.filled_from(guess)
     if fuller != locale { return fuller }
   }
 

@@ -3,7 +3,7 @@
 import ./aliases { Aliases }
 import ./likely { Likely }
 import ./renamer { Renamer }
-import ./rows { Row, TableError, disagree, has_key, undisputed, without_keys_of }
+import ./rows { Row, TableError, disagree, has_key, pooled, undisputed, without_keys_of }
 import ./sides { Side }
 import ./swaps { Swaps }
 import ./tags { Locale }
@@ -94,8 +94,8 @@ fn new_renamer(aliases: Aliases, swaps: Swaps, rows: [Row]) -> Renamer {
 // Returns the user's rows of likely parts and those that swaps imply. An implied row gives way to a
 // key's own row, and outranks one that was for an old name.
 fn current_rows(renamer: Renamer, rows: [Row]) -> List<Row> {
-  spec given = renamed(renamer, rows)
-  spec from_swaps = renamed(renamer, renamer.swaps.implied)
+  spec given = merged(renamer, rows)
+  spec from_swaps = merged(renamer, renamer.swaps.implied)
   claim every row in result {
     given.has(row) or (from_swaps.has(row) and not has_key(rows, row.0))
   }
@@ -109,62 +109,72 @@ fn current_rows(renamer: Renamer, rows: [Row]) -> List<Row> {
   // An implied row is never a reason to refuse the tables.
   claim if disagree(result) { disagree(given) }
 
-  implied = without_keys_of(undisputed(renamed(renamer, renamer.swaps.implied)), rows)
-  rest = without_keys_of(renamed(renamer, rows), implied)
+  implied = without_keys_of(undisputed(merged(renamer, renamer.swaps.implied)), rows)
+  rest = without_keys_of(merged(renamer, rows), implied)
   prove if disagree(rest) { disagree(given) }
   implied + rest
 }
 
+// Two old names may lend their rows to one new name. If one just says more, they don't disagree.
+fn merged(renamer: Renamer, rows: [Row]) -> List<Row> { pooled(renamed(renamer, rows), rows) }
+
 // A row of likely parts stays under its own key, since an alias from en to en-US leaves en-GB in
 // need of the row for en. It also counts for the key's new names, unless they have their own rows.
 fn renamed(renamer: Renamer, rows: [Row]) -> List<Row> {
-  spec without_usual = renamer.aliases.without_usual_scripts()
+  spec without_usual = renamer.aliases.without_usual_scripts().without_usual_regions()
   claim every row in rows { result.has((row.0, renamed_guess(renamer, row))) }
   claim every row in rows {
-    every name in new_names(renamer.aliases, without_usual, row.0) {
-      has_key(rows, name) or result.has((name, renamed_guess(renamer, row)))
-    }
+    every lent in copies(renamer, without_usual, row) { has_key(rows, lent.0) or result.has(lent) }
   }
 
   claim every (name, guess) in result {
     any row in rows {
-      guess == renamed_guess(renamer, row)
-        and (name == row.0
-          or (new_names(renamer.aliases, without_usual, row.0).has(name)
-            and not has_key(rows, name)))
+      (name == row.0 and guess == renamed_guess(renamer, row))
+        or (copies(renamer, without_usual, row).has((name, guess)) and not has_key(rows, name))
     }
   }
 
   keys = Set.of(rows.map(row => row.0))
-  others = renamer.aliases.without_usual_scripts()
+  others = renamer.aliases.without_usual_scripts().without_usual_regions()
   var filed = List<Row>()
   for at, row in rows {
     // Each row so far is under its new names. Without this, the proof needs the longer search.
     invariant every done in rows[..at] {
-      every name in new_names(renamer.aliases, others, done.0) {
-        keys.has(name) or filed.has((name, renamed_guess(renamer, done)))
-      }
+      every lent in copies(renamer, others, done) { keys.has(lent.0) or filed.has(lent) }
     }
 
-    guess = renamed_guess(renamer, row)
-    filed.push((row.0, guess))
-    for name in new_names(renamer.aliases, others, row.0) {
-      if not keys.has(name) { filed.push((name, guess)) }
+    filed.push((row.0, renamed_guess(renamer, row)))
+    for lent in copies(renamer, others, row) {
+      if not keys.has(lent.0) { filed.push(lent) }
     }
   }
 
   filed
 }
 
-// A key with every part leaves nothing to guess, so its row says nothing about a shorter new name.
-// Nor does a row follow a usual script to such a key, where it could only clash with another.
-fn new_names(aliases: Aliases, without_usual: Aliases, key: Locale) -> List<Locale> {
-  names = aliases.names(key)
-  if is_whole(key) or names.size == 1 { return [] }
+// Returns a row under each new name of its key. A key with every part leaves nothing to guess, so
+// its row says nothing about a shorter new name. Nor does a row follow a usual script or region to
+// such a key, where it could only clash with another.
+fn copies(renamer: Renamer, without_usual: Aliases, row: Row) -> List<Row> {
+  names = renamer.aliases.names(row.0)
+  if is_whole(row.0) or names.size == 1 { return [] }
 
-  Set.of(without_usual.names(key) + names.filter(name => not is_whole(name)))
+  guess = lent_guess(renamer, row)
+  partial = until_overruled(names, guess).filter(name => not is_whole(name))
+  Set.of(until_overruled(without_usual.names(row.0), guess) + partial)
     .into_list()
-    .filter(name => name != key)
+    .filter(name => name != row.0)
+    .map(name => (name, guess))
+}
+
+// Once the aliases have filled a key's gaps in another way than its row does, the row says nothing
+// of later names. So one that puts zh-MO in Hant doesn't go on from zh-Hans-MO to zh-Hans.
+fn until_overruled(names: [Locale], guess: Locale) -> [Locale] {
+  last = names.find_where(name => {
+    is_whole(name) and Locale { ..guess, language: none }.filled_from(name) != name
+  })
+
+  if last is some(at) { names[..at + 1] } else { names }
 }
 
 fn is_whole(locale: Locale) -> Bool {
@@ -183,6 +193,14 @@ fn renamed_guess(renamer: Renamer, row: Row) -> Locale {
   // A region that's also in the key isn't a guess.
   guessed_region = if key.region is none { guess.region } else { none }
   Locale { ..name, script: name.script else guess.script, region: name.region else guessed_region }
+}
+
+// Returns what a row says of its key's new names. One for zh-HK doesn't guess a region, so it says
+// nothing of zh-Hant's, whatever region the aliases give its guess.
+fn lent_guess(renamer: Renamer, row: Row) -> Locale {
+  guess = renamed_guess(renamer, row)
+  region = row.0.region else return guess
+  if (row.1.region else region) == region { Locale { ..guess, region: none } } else { guess }
 }
 
 // What a locale means, under its current name.

@@ -113,10 +113,15 @@ test "the row that a swap implies outranks those of old names, and counts for ne
 }
 
 test "implied rows that would be refused if they were written out count for nothing" {
-  aliases = "zh-Hant>zh-TW cmn-Hant>cmn-TW zh>yue cmn>yue zh-Hant-TW>zh-HK"
-  written = "zh-TW>zh-Hant-TW cmn-TW>cmn-Hant-TW"
+  aliases = "zh-Hant>zh-TW cmn-Hans>cmn-TW zh>yue cmn>yue"
+  written = "zh-TW>zh-Hant-TW cmn-TW>cmn-Hans-TW"
   expect Naming.new(row_list(aliases), row_list(written)) fails :conflict(_)
   expect filled(aliases, "", "yue-TW") == "yue-TW"
+}
+
+test "implied rows that agree on a new name's script count, as written ones do" {
+  aliases = "zh-Hant>zh-TW cmn-Hant>cmn-TW zh>yue cmn>yue zh-Hant-TW>zh-HK"
+  expect filled(aliases, each("", "zh-TW>zh-Hant-TW cmn-TW>cmn-Hant-TW"), "yue-TW") == "yue-Hant-TW"
 }
 
 test "a swap implies no row if its new name has one, or another swap disagrees" {
@@ -229,4 +234,28 @@ test "true rows are accepted beside any true aliases, and their tags have their 
     naming = Naming.new(some_aliases, some_rows)
     for (key, guess) in some_rows { expect naming.fill_out(key).script == guess.script }
   }
+}
+
+test "rows that meet under a new name agree unless they guess different values for one part" {
+  expect filled("iw>he heb>he", "iw>iw-Hebr heb>heb-IL", "he") == "he-Hebr-IL"
+  expect filled("zh>zh-CN zh-HK>zh-Hant cmn>zh", "zh-HK>zh-Hant-HK cmn-Hant>cmn-Hant-TW", "zh-HK")
+    == "zh-Hant-TW"
+  expect filled("sr>sr-RS sh>sr-Latn", "sh>sh-BA sr-Latn>sr-Latn-ME", "sh") == "sr-Latn-ME"
+
+  (aliases, likely) = each(
+    ("iw>he heb>he", "iw>iw-Hebr-US heb>heb-Hebr-IL"),
+    ("zh-HK>zh-Hant zh-MO>zh-Hant", "zh-HK>zh-Hant-HK zh-MO>zh-Hans-MO"),
+    ("iw>he", "he>he-Hebr he>he-Hebr-IL"),
+  )
+
+  expect Naming.new(row_list(aliases), row_list(likely)) fails :conflict(_)
+}
+
+test "a row doesn't go on past a name whose gaps the aliases have filled in another way" {
+  aliases = "zh>zh-Hans und-MO>und-HK zh-HK>zh-Hant"
+  expect filled(aliases, "zh>zh-Hans-CN zh-MO>zh-Hant-MO", "zh") == "zh-Hans-CN"
+  expect filled("cmn>zh-CN zh-Hant>zh-TW", "zh>zh-Hans cmn-Hant>cmn-Hant-TW", "zh-CN")
+    == "zh-Hans-CN"
+  expect filled("yue>zh-Hant-HK zh-Hant>zh-TW", "zh>zh-Hans yue>yue-Hant-HK", "zh-HK")
+    == "zh-Hant-HK"
 }

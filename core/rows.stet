@@ -1,6 +1,6 @@
 // What the tables have in common: their rows, and why they can be refused.
 
-import ./tags { Locale }
+import ./tags { Locale, undetermined }
 
 // A row that leads from its first locale to its second.
 pub type Row = (Locale, Locale)
@@ -64,6 +64,64 @@ pub fn without_keys_of(rows: [Row], others: [Row]) -> List<Row> {
 
   keys = Set.of(others.map(row => row.0))
   rows.filter(row => not keys.has(row.0))
+}
+
+// Fills each row's gaps from the others that have its key, unless that's a key of the fixed rows.
+pub fn pooled(rows: [Row], fixed: [Row]) -> List<Row> {
+  claim result.size == rows.size
+  claim every at, (key, value) in result {
+    key == rows[at].0
+      and if has_key(fixed, key) {
+        value == rows[at].1
+      } else {
+        rows[at].1.filled_from(value) == value and is_drawn_from(value, key, rows)
+      }
+  }
+
+  // Rows that were pooled only disagree if they gave different values for one part.
+  claim disagree(result) == any a in rows {
+    any b in rows {
+      a.0 == b.0 and if has_key(fixed, a.0) { a.1 != b.1 } else { contradict(a.1, b.1) }
+    }
+  }
+
+  loose = without_keys_of(rows, fixed)
+  pools = pools_of(loose)
+  prove every key, pool in pools { not has_key(fixed, key) and is_drawn_from(pool, key, rows) }
+  prove every row in rows {
+    has_key(fixed, row.0) or (pools.has(row.0) and pools[row.0].filled_from(row.1) == pools[row.0])
+  }
+
+  rows.map(((key, value)) => (key, value.filled_from(pools.get(key) else undetermined)))
+}
+
+// Gives each key every part that one of its rows has.
+fn pools_of(rows: [Row]) -> Map<Locale, Locale> {
+  claim every key, pool in result { has_key(rows, key) and is_drawn_from(pool, key, rows) }
+  claim every (key, value) in rows {
+    result.has(key) and result[key].filled_from(value) == result[key]
+  }
+
+  var pools = Map<Locale, Locale>()
+  for at, (key, value) in rows {
+    invariant every seen, pool in pools { has_key(rows, seen) and is_drawn_from(pool, seen, rows) }
+    invariant every done in rows[..at] {
+      pools.has(done.0) and pools[done.0].filled_from(done.1) == pools[done.0]
+    }
+
+    pools[key] = (pools.get(key) else undetermined).filled_from(value)
+  }
+
+  pools
+}
+
+spec fn contradict(a: Locale, b: Locale) -> Bool { a.filled_from(b) != b.filled_from(a) }
+
+// Whether each of a value's parts is given by some row with this key.
+spec fn is_drawn_from(value: Locale, key: Locale, rows: [Row]) -> Bool {
+  (value.language is none or any row in rows { row.0 == key and row.1.language == value.language })
+    and (value.script is none or any row in rows { row.0 == key and row.1.script == value.script })
+    and (value.region is none or any row in rows { row.0 == key and row.1.region == value.region })
 }
 
 pub spec fn has_key(rows: [Row], key: Locale) -> Bool {

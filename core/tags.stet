@@ -36,6 +36,15 @@ internal fn Locale.patterns(self) -> [Locale; 4] {
   ]
 }
 
+// Takes from another locale each part that this one lacks.
+internal fn Locale.filled_from(self, other: Locale) -> Locale {
+  Locale {
+    language: @language else other.language,
+    script: @script else other.script,
+    region: @region else other.region,
+  }
+}
+
 pub data BadTag { tag: Text }
 
 pub BadTag is Shown {
