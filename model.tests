@@ -291,15 +291,22 @@ fn agreed(rows: [(Tag, Tag)]) -> List<(Tag, Tag)> {
   rows.filter(row => rows.all(other => other.0 != row.0 or other.1 == row.1))
 }
 
-// Returns the names by which to read a tag, and the spelling to read.
-fn Reader.reading(self, tag: Tag) -> (read Names, Tag) {
-  if @has_own_region(tag) { return (@plain, tag) }
-  if @has_own_script(tag) { return (@regional, tag) }
-  if not @loses_row(tag) { return (@usual, tag) }
+fn Reader.names_for(self, tag: Tag) -> read Names {
+  if @has_own_region(tag) { return @plain }
+  if @has_own_script(tag) or @loses_row(tag) { @regional } else { @usual }
+}
 
-  new_name = @regional.written.respelled(tag, @regional.implying)
-  is_same = @usual.fill_out(new_name).script == @regional.fill_out(tag).script
-  if is_same { (@usual, new_name) } else { (@regional, tag) }
+// Returns the names by which to fill a tag out, and its spelling. One that would lose its row is
+// read as its new name, if that has the right script.
+fn Reader.reading(self, tag: Tag) -> (read Names, Tag) {
+  if @loses_row(tag) and not @has_own_region(tag) and not @has_own_script(tag) {
+    new_name = @regional.written.respelled(tag, @regional.implying)
+    if @usual.fill_out(new_name).script == @regional.fill_out(tag).script {
+      return (@usual, new_name)
+    }
+  }
+
+  (@names_for(tag), tag)
 }
 
 // The usual region has no say where a likely row for a tag's language and script gives one.
@@ -371,7 +378,7 @@ fn Reader.with_script(self, tag: Tag) -> Tag {
 // language and script.
 fn Reader.side(self, written: Tag) -> Side {
   tag = @with_script(written)
-  names = @reading(written).0.written.names(written)
+  names = @names_for(written).written.names(written)
   if written.region is not none {
     regions = names.filter_map(name => name.region)
     return Side { tag, dropped: if tag.region is none { regions.last() } else { none } }

@@ -50,8 +50,11 @@ fn is_usual(old_name: Locale, new_name: Locale) -> Bool {
   new_name.language is not none and old_name == Locale { language: new_name.language }
 }
 
-pub fn Aliases.drops_a_script(self) -> Bool {
-  @rows.any((old_name, new_name) => old_name.script is not none and new_name.script is none)
+// Returns the old name of each alias that drops a script.
+pub fn Aliases.dropping_scripts(self) -> List<Locale> {
+  @rows.filter_map((old_name, new_name) => {
+    if old_name.script is not none and new_name.script is none { old_name } else { none }
+  })
 }
 
 // Returns the locale, and then each name that it's given on the way to its current one. `new`
@@ -66,8 +69,11 @@ fn Aliases.follow(self, locale: Locale) -> (List<Locale>, Locale?) {
   claim result.1 == @rename_once(result.0[result.0.size - 1])
   claim if result.1 is some(name) { result.0.has(name) }
 
+  // Most locales have no other name, and are spared the Set.
+  var renamed: Locale? = @rename_once(locale) else return ([locale], none)
   var names = Set.of([locale]), current = locale
-  while @rename_once(current) is some(next) {
+  while renamed is some(next) {
+    invariant renamed == @rename_once(current)
     invariant names.size > 0
       and names.keys()[0] == locale
       and names.keys()[names.size - 1] == current
@@ -75,6 +81,7 @@ fn Aliases.follow(self, locale: Locale) -> (List<Locale>, Locale?) {
 
     if not names.add(next) { return (names.into_list(), next) }
     current = next
+    renamed = @rename_once(current)
   }
 
   (names.into_list(), none)
@@ -85,9 +92,11 @@ fn Aliases.rename_once(self, locale: Locale) -> Locale? { apply(try @row_for(loc
 // Returns the most specific row that changes the locale, if any does.
 pub fn Aliases.row_for(self, locale: Locale) -> Row? {
   for language in [locale.language, none] {
-    for key in Locale { ..locale, language }.patterns() {
+    keys = Locale { ..locale, language }.patterns()
+    for at, key in keys {
       // Any locale without a language has the pattern "und", but that row is for "und" alone.
       if key == undetermined and locale != undetermined { continue }
+      if keys[..at].has(key) { continue }
       new_name = @rows.get(key) else continue
       if apply((key, new_name), locale) != locale { return (key, new_name) }
     }

@@ -46,7 +46,11 @@ pub fn Likely.has_main_region(self, locale: Locale) -> Bool {
 
 // Applies the most specific row that adds anything.
 fn Likely.fill_once(self, locale: Locale) -> Locale {
-  for key in locale.patterns() {
+  if locale.is_whole() { return locale }
+
+  keys = locale.patterns()
+  for at, key in keys {
+    if keys[..at].has(key) { continue }
     guess = @rows.get(key) else continue
     fuller = locale.filled_from(guess)
     if fuller != locale { return fuller }

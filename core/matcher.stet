@@ -265,15 +265,15 @@ type TieBreak = (Int, (Int, Int), Bool, Bool)
 // closest relative, then one in the person's region, and then one in its language's main region.
 fn Matcher.tie_break(self, wanted: Profile, offer: Profile, named: Map<Locale, Int>) -> TieBreak {
   (
-    named.get(offer.full) else Int.max_value(),
+    named.get(offer.forms.full) else Int.max_value(),
     kinship(wanted, offer),
-    offer.full.region != wanted.full.region,
-    offer.full != @tables.fill_out(Locale { ..offer.canonical, region: none }),
+    offer.forms.full.region != wanted.forms.full.region,
+    offer.forms.full != @tables.fill_out(Locale { ..offer.forms.canonical, region: none }),
   )
 }
 
 fn Matcher.distance_between(self, wanted: Profile, offer: Profile) -> Distance? {
-  distance = try @tables.distances.between(wanted.forms(), offer.forms(), @options.other_region)
+  distance = try @tables.distances.between(wanted.forms, offer.forms, @options.other_region)
   if distance <= @options.max_distance { distance } else { none }
 }
 

@@ -87,7 +87,7 @@ fn new_renamer(aliases: Aliases, swaps: Swaps, rows: [Row]) -> Renamer {
   claim succeeds and identical(result.aliases, aliases) and identical(result.swaps, swaps)
 
   keeper = Renamer { aliases, swaps, implying: none }
-  if not aliases.drops_a_script() { return keeper }
+  if aliases.dropping_scripts().all(old_name => swaps.upholds(old_name)) { return keeper }
   Renamer { ..keeper, implying: Likely.new(undisputed(current_rows(keeper, rows))) }
 }
 
@@ -157,10 +157,10 @@ fn renamed(renamer: Renamer, rows: [Row]) -> List<Row> {
 // such a key, where it could only clash with another.
 fn copies(renamer: Renamer, without_usual: Aliases, row: Row) -> List<Row> {
   names = renamer.aliases.names(row.0)
-  if is_whole(row.0) or names.size == 1 { return [] }
+  if row.0.is_whole() or names.size == 1 { return [] }
 
   guess = lent_guess(renamer, row)
-  partial = until_overruled(names, guess).filter(name => not is_whole(name))
+  partial = until_overruled(names, guess).filter(name => not name.is_whole())
   Set.of(until_overruled(without_usual.names(row.0), guess) + partial)
     .into_list()
     .filter(name => name != row.0)
@@ -171,14 +171,10 @@ fn copies(renamer: Renamer, without_usual: Aliases, row: Row) -> List<Row> {
 // of later names. So one that puts zh-MO in Hant doesn't go on from zh-Hans-MO to zh-Hans.
 fn until_overruled(names: [Locale], guess: Locale) -> [Locale] {
   last = names.find_where(name => {
-    is_whole(name) and Locale { ..guess, language: none }.filled_from(name) != name
+    name.is_whole() and Locale { ..guess, language: none }.filled_from(name) != name
   })
 
   if last is some(at) { names[..at + 1] } else { names }
-}
-
-fn is_whole(locale: Locale) -> Bool {
-  locale.language is not none and locale.script is not none and locale.region is not none
 }
 
 // An alias may rename the parts that a row guesses, but can't take them away. One from zh-Hant to
@@ -188,7 +184,7 @@ fn renamed_guess(renamer: Renamer, row: Row) -> Locale {
   claim row.1.region is none or row.0.region is not none or result.region is not none
 
   (key, guess) = row
-  name = renamer.current(guess)
+  name = renamer.current(renamer.aliases.names(guess))
 
   // A region that's also in the key isn't a guess.
   guessed_region = if key.region is none { guess.region } else { none }
@@ -213,56 +209,60 @@ pub data Forms {
   canonical: Locale,
 }
 
-fn Reading.forms(self, locale: Locale) -> Forms {
-  current = @renamer.current(locale)
+fn Reading.names(self, locale: Locale) -> List<Locale> { @renamer.aliases.names(locale) }
+
+fn Reading.forms(self, names: [Locale]) -> Forms {
+  current = @renamer.current(names)
   full = @likely.fill(current)
   Forms { full, canonical: Locale { ..full, region: current.region } }
 }
 
-// Whether a locale has a script and no region until it meets a usual one, and a row for its
-// language and script gives one. The language may be guessed.
-fn Naming.has_own_region(self, plain: Reading, locale: Locale) -> Bool {
-  current = plain.renamer.current(locale)
+// Takes a locale's names in the plain reading. Says whether it has a script and no region, and a
+// row for its language and script gives one in place of a usual region. The language may be
+// guessed.
+fn Naming.has_own_region(self, plain: Reading, names: [Locale]) -> Bool {
+  current = plain.renamer.current(names)
   if current.script is none or current.region is not none { return false }
 
-  home = Locale { ..current, language: plain.likely.fill(current).language }
-  (plain.likely.has_main_region(current) or plain.likely.has_main_region(home))
-    and (plain.renamer.aliases.names(locale) + [home]).any(
-      name => @usual.renamer.aliases.has_usual_region(name.language)
-    )
+  home = Locale { ..current, language: current.language else plain.likely.fill(current).language }
+  (plain.likely.has_main_region(home)
+      or (home != current and plain.likely.has_main_region(current)))
+    and (names + [home]).any(name => @usual.renamer.aliases.has_usual_region(name.language))
 }
 
-// Returns the reading that a locale calls for, and the name under which to read it.
-fn Naming.reading(self, locale: Locale) -> (read Reading, Locale) {
-  if @plain is some(plain) and @has_own_region(plain, locale) { return (plain, locale) }
+// Returns the names that a locale goes by, and its forms, in the reading that it calls for.
+fn Naming.read_locale(self, locale: Locale) -> (List<Locale>, Forms) {
+  // The other readings have fewer aliases, so they don't rename a locale that this one doesn't.
+  names = @usual.names(locale)
+  is_renamed = names.size > 1
+  if @plain is some(plain) and (is_renamed or locale.language is none) {
+    plain_names = plain.names(locale)
+    if @has_own_region(plain, plain_names) { return (plain_names, plain.forms(plain_names)) }
+  }
 
-  regional = @regional else return (@usual, locale)
-  names = regional.renamer.aliases.names(locale)
-  own = regional.forms(locale).canonical
-  if regional.likely.regional_script(own) is not none or regional.renamer.swaps.is_swapped(names) {
-    return (regional, locale)
+  usual = @usual.forms(names)
+  regional = @regional else return (names, usual)
+  own_names = if is_renamed { regional.names(locale) } else { names }
+  own = regional.forms(own_names)
+  if regional.likely.regional_script(own.canonical) is not none
+      or regional.renamer.swaps.is_swapped(own_names) {
+    return (own_names, own)
   }
 
   // A region's row still counts if an alias has dropped that region, as from zh-HK to zh-Hant.
-  by_rows = names.filter_map(name => regional.likely.regional_script(name))
-  if by_rows.is_empty() or [own.script, some(by_rows[0])].has(@usual.forms(locale).full.script) {
-    return (@usual, locale)
-  }
+  if usual.full.script == own.full.script { return (names, usual) }
+  by_rows = own_names.filter_map(name => regional.likely.regional_script(name))
+  if by_rows.is_empty() or usual.full.script == by_rows[0] { return (names, usual) }
 
   // Where it can, the locale stays the same as its new name, which may be given a usual region.
-  new_name = regional.renamer.current(locale)
-  if @usual.forms(new_name).full.script == own.script {
-    (@usual, new_name)
-  } else {
-    (regional, locale)
-  }
+  as_new_name = @usual.forms(@usual.names(regional.renamer.current(own_names)))
+  (own_names, if as_new_name.full.script == own.full.script { as_new_name } else { own })
 }
 
 pub fn Naming.forms(self, locale: Locale) -> Forms {
   claim result.canonical == Locale { ..result.full, region: result.canonical.region }
 
-  (reading, name) = @reading(locale)
-  reading.forms(name)
+  @read_locale(locale).1
 }
 
 pub fn Naming.fill_out(self, locale: Locale) -> Locale { @forms(locale).full }
@@ -275,9 +275,8 @@ pub fn Naming.row_side(self, written: Locale) -> Side {
   // No alias turns a side that names a region into one for every region.
   claim written.region is none or (result.locale.region else result.dropped_region) is not none
 
-  (reading, spelling) = @reading(written)
-  exact = reading.forms(spelling).canonical
-  names = reading.renamer.aliases.names(written)
+  (names, forms) = @read_locale(written)
+  exact = forms.canonical
   if written.region is none {
     general = Locale { ..exact, region: none }
     Side { locale: if names.any(name => general.patterns().has(name)) { general } else { exact } }

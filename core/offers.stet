@@ -17,7 +17,7 @@ pub fn Offers.new(take profiles: List<Profile>) -> Offers {
   for at, offer in profiles {
     invariant is_index_of(by_canonical, profiles[..at])
 
-    by_canonical.get_or_insert(offer.canonical, []).push(offer.locale)
+    by_canonical.get_or_insert(offer.forms.canonical, []).push(offer.locale)
   }
 
   Offers { profiles, by_canonical }
@@ -26,11 +26,13 @@ pub fn Offers.new(take profiles: List<Profile>) -> Offers {
 // Returns the supported locales that have this canonical form.
 pub fn Offers.spellings(self, canonical: Locale) -> [Locale] {
   claim every locale in result {
-    any offer in @profiles { offer.locale == locale and offer.canonical == canonical }
+    any offer in @profiles {
+      offer.locale == locale and offer.forms.canonical == canonical
+    }
   }
 
   claim every offer in @profiles {
-    if offer.canonical == canonical { result.has(offer.locale) }
+    if offer.forms.canonical == canonical { result.has(offer.locale) }
   }
 
   @by_canonical.get(canonical) else return []
@@ -38,11 +40,13 @@ pub fn Offers.spellings(self, canonical: Locale) -> [Locale] {
 
 spec fn is_index_of(index: Map<Locale, List<Locale>>, profiles: [Profile]) -> Bool {
   (every offer in profiles {
-    index.has(offer.canonical) and index[offer.canonical].has(offer.locale)
+    index.has(offer.forms.canonical) and index[offer.forms.canonical].has(offer.locale)
   })
     and every canonical, locales in index {
       every locale in locales {
-        any offer in profiles { offer.locale == locale and offer.canonical == canonical }
+        any offer in profiles {
+          offer.locale == locale and offer.forms.canonical == canonical
+        }
       }
     }
 }

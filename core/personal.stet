@@ -213,7 +213,13 @@ fn Matcher.ranked(self, requested: [Locale]) -> List<Contender> {
     wanted = requests[reason.position]
     fit = confidence(wanted, offer)
     rank = (@cost(reason), reason.position, Int(fit), @tie_break(wanted, offer, named))
-    ranked.push(Contender { locale: offer.locale, full: offer.full, confidence: fit, reason, rank })
+    ranked.push(Contender {
+      locale: offer.locale,
+      full: offer.forms.full,
+      confidence: fit,
+      reason,
+      rank,
+    })
   }
 
   // The sort is stable, so the order of the supported list breaks the last tie.

@@ -17,37 +17,31 @@ pub type Confidence = exact | equivalent | high | low | no_match
 // A locale as it was written, with what the tables say of it.
 pub type Profile {
   pub readonly locale: Locale,
-  pub readonly full: Locale,
-  pub readonly canonical: Locale,
+  pub readonly forms: Forms,
   pub readonly lineage: List<Locale>,
 }
-  claim reads_alike(@canonical, @full)
+  claim reads_alike(@forms.canonical, @forms.full)
 
 pub fn Profile.new(tables: Tables, locale: Locale) -> Profile {
   claim result.locale == locale and result.is_from(tables)
 
-  Profile {
-    locale,
-    full: tables.fill_out(locale),
-    canonical: tables.naming.canonical(locale),
-    lineage: tables.lineage(locale),
-  }
+  forms = tables.naming.forms(locale)
+  Profile { locale, forms, lineage: tables.parents.lineage(forms.canonical) }
 }
-
-pub fn Profile.forms(self) -> Forms { Forms { full: @full, canonical: @canonical } }
 
 // Whether a profile is what these tables say of its locale.
 pub spec fn Profile.is_from(self, tables: Tables) -> Bool {
-  @forms() == tables.naming.forms(@locale)
-    and @full == tables.fill_out(@locale)
-    and @canonical == tables.naming.canonical(@locale)
+  @forms == tables.naming.forms(@locale)
+    and @forms.full == tables.fill_out(@locale)
+    and @forms.canonical == tables.naming.canonical(@locale)
     and @lineage == tables.lineage(@locale)
 }
 
 pub fn confidence(wanted: Profile, offered: Profile) -> Confidence {
   if wanted.locale == offered.locale { return :exact }
-  if wanted.full == offered.full { return :equivalent }
-  if wanted.full.language == offered.full.language and wanted.full.script == offered.full.script {
+  if wanted.forms.full == offered.forms.full { return :equivalent }
+  if wanted.forms.full.language == offered.forms.full.language
+      and wanted.forms.full.script == offered.forms.full.script {
     :high
   } else {
     :low

@@ -14,11 +14,10 @@ pub data Renamer {
   implying: Likely?,
 }
 
-// Returns the locale under its current name. An alias whose new name implies the script that it
-// drops, as from cmn-Hant to zh-TW, leaves it in place whatever a further alias adds. Otherwise
-// cmn-Hant-US would become zh-US, and be taken for Simplified.
-pub fn Renamer.current(self, locale: Locale) -> Locale {
-  names = @aliases.names(locale)
+// Takes a locale's names, and returns the current one. An alias whose new name implies the script
+// that it drops, as from cmn-Hant to zh-TW, leaves it in place whatever a further alias adds.
+// Otherwise cmn-Hant-US would become zh-US, and be taken for Simplified.
+pub fn Renamer.current(self, names: [Locale]) -> Locale {
   name = names[names.size - 1]
   Locale { ..name, script: @kept_script(names) else name.script }
 }

@@ -36,6 +36,10 @@ internal fn Locale.patterns(self) -> [Locale; 4] {
   ]
 }
 
+internal fn Locale.is_whole(self) -> Bool {
+  @language is not none and @script is not none and @region is not none
+}
+
 // Takes from another locale each part that this one lacks.
 internal fn Locale.filled_from(self, other: Locale) -> Locale {
   Locale {
