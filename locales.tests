@@ -38,10 +38,11 @@ fn Rows.refusal(self) -> Fault? {
 
 test "tables are refused only for a fault that the model finds, and always then" (generated: Rows) {
   set_time_limit(120s)
-  expect_refusals(generated)
+  _ = expect_refusals(generated)
 }
 
-fn expect_refusals(generated: Rows) {
+// Returns the good rows, since sifting them is slow.
+fn expect_refusals(generated: Rows) -> Rows {
   (good, bad) = generated.sift()
   expect good.refusal() is none
 
@@ -53,6 +54,8 @@ fn expect_refusals(generated: Rows) {
       expect given.faults().is_empty()
     }
   }
+
+  good
 }
 
 test "every tag is filled out, and has its ancestors, as in the model" (generated: Rows) {
@@ -305,8 +308,7 @@ test "tables that add and swap scripts agree with the model" (
   set_time_limit(120s)
   aliases = swaps.map(row => row.alias()) + usual.map(row => row.alias()) + generated.aliases
   given = Rows { ..generated, aliases }
-  expect_refusals(given)
-  expect_names(given.without_bad_rows())
+  expect_names(expect_refusals(given))
 }
 
 test "tables that add and drop regions agree with the model" (
@@ -318,9 +320,7 @@ test "tables that add and drop regions agree with the model" (
   set_time_limit(120s)
   aliases = [usual.alias(), shortening.alias()] + generated.aliases
   given = Rows { ..generated, aliases, likely: [usual.row()] + generated.likely }
-  expect_refusals(given)
-
-  good = given.without_bad_rows()
+  good = expect_refusals(given)
   expect_names(good)
   expect_choices(good, all_tags(), Tag {}, requests, none)
 }

@@ -422,13 +422,14 @@ pub type Fault = conflict(Text) | alias_loop | parent_loop
 
 // Returns every reason to refuse the rows.
 pub fn Rows.faults(self) -> List<Fault> {
-  reader = @reader()
-  current = reader.sides()
+  // Sifting tries the aliases and likely rows first, and those only need one reading.
+  has_sides = not (@parents.is_empty() and @distances.is_empty())
+  current = if has_sides { @reader().sides() } else { Sides { parents: [], distances: [] } }
   parents = current.parents.map(((child, parent)) => (child.tag, parent.tag))
   distances = current.distances.map(((from, to, distance)) => ((from.tag, to.tag), distance))
   var faults = List<Fault>()
   if disagree(@aliases) { faults.push(:conflict("aliases")) }
-  if disagree(reader.usual.likely) { faults.push(:conflict("likely")) }
+  if disagree(Names.new(self).likely) { faults.push(:conflict("likely")) }
   if disagree(parents) { faults.push(:conflict("parents")) }
   if disagree(distances) { faults.push(:conflict("distances")) }
   if @aliases.any(((key, _)) => @renamed(@current(key)) is not none) { faults.push(:alias_loop) }
