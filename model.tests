@@ -137,11 +137,11 @@ fn Rows.losing_script(self, tag: Tag) -> List<Tag> {
 }
 
 // Whether these likely rows put the new name of the alias that drops a tag's script in that script,
-// or else a new name of the tag's language and script.
-fn Rows.is_implied(self, tag: Tag, likely: [(Tag, Tag)]) -> Bool {
+// or else a new name of that script in the language that was written.
+fn Rows.is_implied(self, written: Tag, tag: Tag, likely: [(Tag, Tag)]) -> Bool {
   (key, name) = @alias_for(tag) else return false
   new_name = Tag { language: tag.language }.renamed_by((key, name))
-  (@names(new_name) + @names(tag.without_region())).any(
+  (@names(new_name) + @names(Tag { language: written.language, script: tag.script })).any(
     other => other.script is none and guess_parts(likely, other).script == tag.script
   )
 }
@@ -151,7 +151,7 @@ fn Rows.is_implied(self, tag: Tag, likely: [(Tag, Tag)]) -> Bool {
 fn Rows.respelled(self, tag: Tag, implying: List<(Tag, Tag)>?) -> Tag {
   kept = @losing_script(tag).first_where(name => {
     likely = implying else return true
-    @is_swapped(name) or @is_implied(name, likely)
+    @is_swapped(name) or @is_implied(tag, name, likely)
   })
 
   Tag { script: kept?.script }.filled_from(@current(tag))

@@ -259,3 +259,6 @@ test "a row doesn't go on past a name whose gaps the aliases have filled in anot
   expect filled("yue>zh-Hant-HK zh-Hant>zh-TW", "zh>zh-Hans yue>yue-Hant-HK", "zh-HK")
     == "zh-Hant-HK"
 }
+
+// Without its region, cmn-Hans-HK would be zh-CN, which implies its script.
+expect filled("cmn>zh-CN zh-Hans>zh", "zh-CN>zh-Hans-CN", "cmn-Hans-HK") == "zh-Hans-HK"

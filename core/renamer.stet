@@ -26,20 +26,23 @@ fn Renamer.kept_script(self, names: [Locale]) -> Subtag? {
   for at in 1..names.size {
     (before, after) = (names[at - 1], names[at])
     is_dropped = before.script is not none and after.script is none
-    if is_dropped and @is_implied(before, after) { return before.script }
+    if is_dropped and @is_implied(names[0], before, after) { return before.script }
   }
 
   none
 }
 
 // Whether the script that a locale loses in one step is implied by the alias's new name, or by a
-// new name of just its language and script. The locale's own region has no say.
-fn Renamer.is_implied(self, before: Locale, after: Locale) -> Bool {
+// new name of that script in the language as it was written. The locale's own region has no say.
+fn Renamer.is_implied(self, written: Locale, before: Locale, after: Locale) -> Bool {
   likely = @implying else return true
   if @swaps.upholds(before) { return true }
 
   (_, new_name) = @aliases.row_for(before) else panic("an alias renamed this locale")
-  starts = [Locale { ..new_name, language: after.language }, Locale { ..before, region: none }]
+  starts = [
+    Locale { ..new_name, language: after.language },
+    Locale { language: written.language, script: before.script },
+  ]
   starts.any(start => {
     @aliases.names(start)
       .any(name => name.script is none and likely.fill(name).script == before.script)
