@@ -54,8 +54,8 @@ Here and below, a plain "chain" is the ordinary one, which `choose` gives.
 - A row of likely parts for an old name counts for the new name, unless that has a row of its own
   or the old name has all three parts. In the other tables, rows for an old name and a new one are
   refused if they disagree.
-- A likely row doesn't count for the names that come after one with all three parts, if that one's
-  script or region isn't what the row guesses.
+- A likely row doesn't follow a name with all three parts to one whose script or region contradicts
+  it, or any further.
 - Likely rows for several old names add up under their new name, and are refused only if they give
   different values for one part. A row that repeats its key's region, as `("zh-HK", "zh-Hant-HK")`
   does, gives the new name none. Two rows that are written for one key have to give the same parts.

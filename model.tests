@@ -176,18 +176,29 @@ fn Rows.under_current_names(
     is_repeated = key.region is not none and written.filled_from(key).region == key.region
     guess = if is_repeated { own[at].1.without_region() } else { own[at].1 }
     partial = @names_for_row(key, guess).filter(name => not name.is_whole())
-    inherited += (plain.names_for_row(key, guess) + partial).map(name => (name, guess))
+    inherited += (plain.names_for_row(key, guess) + partial).map(name => {
+      (
+        name,
+        if key.script is none or name.script is none {
+          guess
+        } else {
+          Tag { ..guess, script: none }
+        },
+      )
+    })
   }
 
   own + completing_each_other(giving_way_to(own, inherited))
 }
 
-// A row goes no further than a name that has every part, if its script or region isn't the guess's.
+// A row goes no further than a name that has every part, if the next has another script or region
+// than the guess.
 fn Rows.names_for_row(self, key: Tag, guess: Tag) -> List<Tag> {
   var names = List<Tag>()
   for name in @names(key) {
+    agrees = name.filled_from(guess).fits(Tag { ..guess, language: none })
+    if names.last() is some(last) and last.is_whole() and not agrees { break }
     names.push(name)
-    if name.is_whole() and not name.fits(Tag { ..guess, language: none }) { break }
   }
 
   names

@@ -164,17 +164,24 @@ fn copies(renamer: Renamer, without_usual: Aliases, row: Row) -> List<Row> {
   Set.of(until_overruled(without_usual.names(row.0), guess) + partial)
     .into_list()
     .filter(name => name != row.0)
-    .map(name => (name, guess))
+    .map(name => {
+      // A row for zh-Hant doesn't guess a script, though it implies one to a name that has none.
+      has_script = row.0.script is not none and name.script is not none
+      (name, if has_script { Locale { ..guess, script: none } } else { guess })
+    })
 }
 
-// Once the aliases have filled a key's gaps in another way than its row does, the row says nothing
-// of later names. So one that puts zh-MO in Hant doesn't go on from zh-Hans-MO to zh-Hans.
+// A row doesn't follow a name with every part to one that contradicts it, or any further. So one
+// that puts zh-MO in Hant doesn't go on from zh-Hans-MO to zh-Hans.
 fn until_overruled(names: [Locale], guess: Locale) -> [Locale] {
-  last = names.find_where(name => {
-    name.is_whole() and Locale { ..guess, language: none }.filled_from(name) != name
-  })
+  for at in 1..names.size {
+    (name, said) = (Locale { ..names[at], language: none }, Locale { ..guess, language: none })
+    if names[at - 1].is_whole() and name.filled_from(said) != said.filled_from(name) {
+      return names[..at]
+    }
+  }
 
-  if last is some(at) { names[..at + 1] } else { names }
+  names
 }
 
 // An alias may rename the parts that a row guesses, but can't take them away. One from zh-Hant to

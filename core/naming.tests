@@ -251,7 +251,7 @@ test "rows that meet under a new name agree unless they guess different values f
   expect Naming.new(row_list(aliases), row_list(likely)) fails :conflict(_)
 }
 
-test "a row doesn't go on past a name whose gaps the aliases have filled in another way" {
+test "a row doesn't follow a whole name to one that contradicts it" {
   aliases = "zh>zh-Hans und-MO>und-HK zh-HK>zh-Hant"
   expect filled(aliases, "zh>zh-Hans-CN zh-MO>zh-Hant-MO", "zh") == "zh-Hans-CN"
   expect filled("cmn>zh-CN zh-Hant>zh-TW", "zh>zh-Hans cmn-Hant>cmn-Hant-TW", "zh-CN")
@@ -262,3 +262,13 @@ test "a row doesn't go on past a name whose gaps the aliases have filled in anot
 
 // Without its region, cmn-Hans-HK would be zh-CN, which implies its script.
 expect filled("cmn>zh-CN zh-Hans>zh", "zh-CN>zh-Hans-CN", "cmn-Hans-HK") == "zh-Hans-HK"
+
+test "a row for a script still reaches the names that agree with it" {
+  aliases = "cmn>zh-CN zh-CN>zh zh-Hant>zh-Hant-TW zh-Hant-TW>zh-TW"
+  expect filled(aliases, "zh>zh-Hans cmn-Hant>cmn-Hant-TW", "cmn-Hant") == "zh-Hant-TW"
+}
+
+test "a row for a script doesn't clash with another over a script that an alias gave its guess" {
+  aliases = "cmn>zh zh>zh-Hans zh-Hant-TW>zh-TW zh-MO>zh-Hant"
+  expect filled(aliases, "cmn-Hant>cmn-Hant-TW zh-MO>zh-Hant-MO", "zh-MO") == "zh-Hant-TW"
+}
