@@ -373,10 +373,11 @@ test "a usual script never takes from a region the script that its row gives" (
   without = Rows { likely }.with_good_aliases([dropping] + others)
   given = Rows { ..without, aliases: [usual.alias()] + without.aliases }
 
-  // Another alias may give the region another script, but this one mustn't.
-  expected = Tag { script }.locale().script
-  if given.refusal() is none and without.tables().fill_out(home.locale()).script == expected {
-    expect given.tables().fill_out(home.locale()).script == expected
+  // Another alias may give the region another script, or rename its row's, but this one mustn't.
+  (plain, guess) = (without.tables(), likely[0].1.locale())
+  is_intact = [home.locale(), guess].all(locale => plain.fill_out(locale).script == guess.script)
+  if is_intact and given.refusal() is none {
+    expect given.tables().fill_out(home.locale()).script == guess.script
   }
 }
 
@@ -440,7 +441,7 @@ test "such an alias counts as a likely row for its region" (
     return
   }
 
-  if given.hides_a_part() or given.without_usual_scripts().hides_a_part() { return }
+  if given.outranks_a_row() { return }
 
   (implied, written) = (given.tables(), spelled_out.tables())
   for locale in as_locales(all_tags()) {

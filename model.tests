@@ -147,11 +147,13 @@ fn Rows.is_implied(self, written: Tag, tag: Tag, likely: [(Tag, Tag)]) -> Bool {
 }
 
 // A tag under its current name, in the first script that it lost to a swap, or to a name that
-// implies it. With no rows to say what's implied, it's in the first that it lost at all.
+// implies it. With no rows to say what's implied, that goes for the script that it was written in.
 fn Rows.respelled(self, tag: Tag, implying: List<(Tag, Tag)>?) -> Tag {
   kept = @losing_script(tag).first_where(name => {
-    likely = implying else return true
-    @is_swapped(name) or @is_implied(tag, name, likely)
+    @is_swapped(name) or match implying {
+      some(likely) => @is_implied(tag, name, likely)
+      none => name.script == tag.script
+    }
   })
 
   Tag { script: kept?.script }.filled_from(@current(tag))
@@ -221,14 +223,18 @@ fn Rows.current_likely(self, implying: List<(Tag, Tag)>?) -> List<(Tag, Tag)> {
   implied + giving_way_to(implied, @under_current_names(@likely, implying))
 }
 
-// Whether a row that a swap implies meets an old name's row under a further name, and outranks it
-// though it says less. Two written rows would add up there.
-pub fn Rows.hides_a_part(self) -> Bool {
-  implying = Names.new(self).implying
+// Whether, in any reading, a row that a swap implies meets an old name's row under a further name,
+// and outranks something that it says. Two written rows would add up there, or disagree.
+pub fn Rows.outranks_a_row(self) -> Bool {
+  reader = @reader()
   said = giving_way_to(@likely, agreed(@swaps()))
-  lent = giving_way_to(said + @likely, @under_current_names(said, implying))
-  @under_current_names(@likely, implying).any(((key, guess)) => {
-    lent.any(row => row.0 == key and row.1.filled_from(guess) != row.1)
+  [reader.usual, reader.regional, reader.plain].any(names => {
+    [none, some(names.implying)].any(implying => {
+      lent = giving_way_to(said + @likely, names.written.under_current_names(said, implying))
+      names.written.under_current_names(@likely, implying).any(((key, guess)) => {
+        lent.any(row => row.0 == key and guess.filled_from(row.1) != row.1)
+      })
+    })
   })
 }
 
@@ -359,9 +365,10 @@ fn Names.fill_out(self, tag: Tag) -> Tag {
 }
 
 fn Names.has_main_region(self, tag: Tag) -> Bool {
-  name = @written.respelled(tag, @implying)
+  name = @written.respelled(tag, @implying).filled_from(Tag { script: tag.script })
   homes = [name, Tag { ..name, language: @fill_out(tag).language }]
   name.script is not none
+    and name.script == @fill_out(tag).script
     and name.region is none
     and @likely.any(((key, guess)) => homes.has(key) and guess.region is not none)
 }

@@ -226,14 +226,17 @@ fn Reading.forms(self, names: [Locale]) -> Forms {
 
 // Takes a locale's names in the plain reading. Says whether it has a script and no region, and a
 // row for its language and script gives one in place of a usual region. The language may be
-// guessed.
+// guessed, but the script only if it's the one that was written.
 fn Naming.has_own_region(self, plain: Reading, names: [Locale]) -> Bool {
   current = plain.renamer.current(names)
-  if current.script is none or current.region is not none { return false }
+  script = current.script else names[0].script
+  if script is none or current.region is not none { return false }
 
-  home = Locale { ..current, language: current.language else plain.likely.fill(current).language }
-  (plain.likely.has_main_region(home)
-      or (home != current and plain.likely.has_main_region(current)))
+  is_complete = current.language is not none and current.script is not none
+  home = if is_complete { current } else { Locale { ..plain.likely.fill(current), region: none } }
+  home.script == script
+    and (plain.likely.has_main_region(home)
+      or (home != current and plain.likely.has_main_region(Locale { ..current, script })))
     and (names + [home]).any(name => @usual.renamer.aliases.has_usual_region(name.language))
 }
 

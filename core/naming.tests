@@ -272,3 +272,12 @@ test "a row for a script doesn't clash with another over a script that an alias 
   aliases = "cmn>zh zh>zh-Hans zh-Hant-TW>zh-TW zh-MO>zh-Hant"
   expect filled(aliases, "cmn-Hant>cmn-Hant-TW zh-MO>zh-Hant-MO", "zh-MO") == "zh-Hant-TW"
 }
+
+test "a row still implies its script if the aliases rename that and then drop it" {
+  aliases = "bb-Cyrl>und und-Latn-US>und-Cyrl und-Latn>und " + each("", "bb>bb-US")
+  expect filled(aliases, "bb-Latn>bb-Latn-US", "bb-Latn") == "bb-Latn-US"
+}
+
+// The aliases drop the script that was written, and the row guesses it again.
+expect filled("cc>cc-US und-Latn>und-Cyrl und-Cyrl>und", "cc-Latn>cc-Latn-GB", "cc-Latn")
+  == "cc-Latn-GB"

@@ -9,8 +9,8 @@ pub data Renamer {
   aliases: Aliases,
   swaps: Swaps,
 
-  // The rows that say which script an alias's new name is in. With none, every script that an alias
-  // drops is kept.
+  // The rows that say which script an alias's new name is in. With none, the script that was
+  // written is always kept.
   implying: Likely?,
 }
 
@@ -35,8 +35,8 @@ fn Renamer.kept_script(self, names: [Locale]) -> Subtag? {
 // Whether the script that a locale loses in one step is implied by the alias's new name, or by a
 // new name of that script in the language as it was written. The locale's own region has no say.
 fn Renamer.is_implied(self, written: Locale, before: Locale, after: Locale) -> Bool {
-  likely = @implying else return true
   if @swaps.upholds(before) { return true }
+  likely = @implying else return before.script == written.script
 
   (_, new_name) = @aliases.row_for(before) else panic("an alias renamed this locale")
   starts = [
