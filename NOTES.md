@@ -1,11 +1,10 @@
 # Notes
 
 ## Open questions
-- Should the limit on a personal chain also drop locales of the ordinary chain? The ticket "Fewer
-  catalogs to download" drops locales until the chain fits, but that would break rule 9, which it
-  doesn't name. With en, es-AR and es supported and a limit of 2, "es-AR" would get es-AR, en, and
-  lose the messages that its ordinary chain finds in es. For now rule 9 wins, so that gives es-AR,
-  es, en, which is over the limit. If the limit should win, rule 9 needs an exception.
+- With the alias `("pt-BR", "pt")`, should a row for pt-BR and a row for pt be allowed to differ, as
+  the distances `("pt-BR", "es", 10)` and `("pt", "es", 20)` do? The first no longer covers other
+  regions, so it could outrank the second for Brazil. For now they're still refused, like any rows
+  for an old name and a new one that disagree, since the locale pt is named by both.
 
 ## Rules that must always hold
 Here and below, a plain "chain" is the ordinary one, which `choose` gives.
@@ -66,7 +65,8 @@ Here and below, a plain "chain" is the ordinary one, which `choose` gives.
   that one. If the alias changes the language, the row covers the new language in that region too.
 - pt-BR's parent isn't pt-AO's ancestor then, unless a row makes pt-BR its parent: `("pt-AO", "pt")`
   only spells out the ordinary parent. Another language inherits it under either name, as with
-  `("gl", "pt")`. So `("pt-BR", "pt-PT")` isn't a loop.
+  `("gl", "pt")`. No loop passes through a step that doesn't inherit, so `("pt-BR", "pt-PT")` is
+  accepted.
 - An alias that adds a region as well as a script, such as `("zh", "zh-Hans-CN")`, gives way to a
   region's likely row too. The bare language always gets the alias's script.
 - A region's row overrules a usual script even if a further alias drops that region. Of several

@@ -85,11 +85,24 @@ fn main() {
 | `scripts` | `("Arab", "Latn")` | Someone who's given the first script may fall back to the second, in a personal chain only. A row goes one way, and rows don't join end to end. |
 
 Give `likely` rows for each language that's written in several scripts, since they're what says that
-zh-TW and zh differ. Aliases apply before those rows, with one exception. An alias from a bare
-language to the same language with a script, such as `("zh", "zh-Hans")`, only gives its usual
-script. Where a likely row for a tag's language and region gives a script, that row decides. An
-alias that changes the language, such as `("sh", "sr-Latn")`, or whose old name has a region, wins
-over the row.
+zh-TW and zh differ. Aliases apply before those rows, except that an alias from a bare language to
+the same language only gives its usual parts:
+
+- With `("zh", "zh-Hans")`, where a likely row for a tag's language and region gives a script, that
+  row decides.
+- With `("zh", "zh-CN")` or `("zh", "zh-Hans-CN")`, where a tag has a script and no region, and a
+  likely row for that language and script gives a region, that row decides. So with the row
+  `("zh-Hant", "zh-Hant-TW")`, zh-Hant is in TW, and zh is still in CN.
+
+An alias that changes the language, such as `("sh", "sr-Latn")`, or whose old name has a region or a
+script, wins over the row.
+
+If an alias drops a script, as `("zh-Hans", "zh")` does, and the likely parts say that its new name
+is in that script, the tag keeps it, whatever script a further alias would add.
+
+If an alias drops a region, as `("pt-BR", "pt")` does, a row of parents or distances for pt-BR still
+applies to pt-BR and to pt. It doesn't spread to pt-AO, even by way of its ordinary parent. A side
+that's written as pt covers every region.
 
 An alias that swaps a script for a region, such as `("zh-Hant", "zh-TW")`, counts as the likely row
 `("zh-TW", "zh-Hant-TW")`. A tag in that script keeps it, whatever its region and whatever script
@@ -173,6 +186,8 @@ with a limit as without.
   and the likely row `("zh-TW", "zh-Hans-TW")`, zh-Hant is zh-Hans-TW.
 - A row for a language with no likely script covers only tags with no script. In the example above,
   ca-ES gets es but ca-Latn-ES doesn't. A likely row for ca is the cure.
+- A side of a row of parents or distances is filled out like any other tag, even if it names no
+  language. If the likely parts guess English for und-CH, a row for und-CH covers en-CH.
 - `parse_header_lossy` only skips an entry whose weight is 0, so "fr-CA, fr;q=0" can still get fr.
 - The `_lossy` calls read zh-yue as zh.
 
@@ -181,22 +196,30 @@ These hold for every call that returns. They speak of tags and rows as the packa
 the aliases and likely parts, and that reading is only tested (see "Where the proofs stop").
 
 **Tables**
-- `Tables.new` refuses rows of parents that loop, even through a step that only drops a region. The
-  check always ends, and a loop that it reports is really in your rows.
+- `Tables.new` refuses rows of parents that loop, even through a step that only drops a region,
+  unless that step doesn't inherit the next row because an alias dropped the row's region. The check
+  always ends, and a loop that it reports is really in your rows.
 - It refuses a bad tag, a script that isn't four ASCII letters, and two rows that disagree once the
   aliases have renamed them. The only other thing that it refuses is a real loop of aliases, though
   it doesn't find every one (see Limits).
+- Likely rows that are copied to one new name only disagree if the copies give different values for
+  one part. Which parts a copy has is only tested.
 - Accepted tables have all your rows. The only ones added are copies of likely rows under their new
-  names, and the rows that swaps imply. A swap is an alias from a script to a region within one
-  language, such as `("zh-Hant", "zh-TW")`.
+  names, which fill each other's gaps, and the rows that swaps imply. A swap is an alias from a
+  script to a region within one language, such as `("zh-Hant", "zh-TW")`.
 - A swap implies a likely row exactly when its new name has no row of its own, and no swap from
   another script. An implied row never displaces a locale's own row, or gets the tables refused for
   likely rows that disagree.
 - Each locale's parent, and the distance between any two, is the one that your rows and the rules
   above give.
+- A side that's written with a region is never read as one for every region. If an alias dropped
+  that region, a row of distances covers no locale that has another, and no other region inherits a
+  row of parents through its ordinary parent, unless its own row or one for the whole language says
+  so. Working out which region was dropped is only tested.
 - A likely row only fills gaps, and never overrules a part that the aliases left in a tag. Except in
   `und` alone, no gap is left that a row could fill.
-- A likely row that gives a script still gives one after the aliases, though they may change which.
+- A likely row that gives a script still gives one under its own key after the aliases, though they
+  may change which.
 
 **Choices**
 - A matcher keeps the tables, supported locales, default and options that you gave it. It's refused
@@ -213,8 +236,8 @@ the aliases and likely parts, and that reading is only tested (see "Where the pr
 - Between those two it has only the choice's other spellings, its ancestors and their main regions,
   nearest first. It skips none that's supported and nearer than the default.
 - Before the default, each locale in a chain has the choice's language and script, or those that a
-  row of parents leads to from the choice or its ancestors. Two unknown scripts count as the same,
-  so with no likely rows, zh-TW falls back to zh.
+  row of parents leads to on the way up from the choice. Two unknown scripts count as the same, so
+  with no likely rows, zh-TW falls back to zh.
 - A message's supplier is the first locale in the chain that has it, and is none only if none has.
 
 **Personal chains and reports**
@@ -236,11 +259,12 @@ the aliases and likely parts, and that reading is only tested (see "Where the pr
 
 **Where the proofs stop**
 - Working out what a tag or a row means is only tested. That's reading it, applying the aliases
-  (including swaps and usual scripts), and picking among likely rows. A slip there could give a
-  locale the wrong script, or have a row cover the wrong locales, and leave the proofs true.
-- So it isn't proved that a visitor keeps the script that they wrote, that a region keeps its likely
-  script, or that rows which agree as you wrote them are accepted. Some combinations of aliases
-  break each of those today, and REVIEWS.md has examples.
+  (including swaps, implied scripts, and usual scripts and regions), and picking among likely rows.
+  A slip there could give a locale the wrong script, or have a row cover the wrong locales, and
+  leave the proofs true.
+- So it's only tested that a visitor keeps the script that they wrote, that a region keeps its
+  likely script and a script its main region, and that rows which agree as you wrote them are
+  accepted.
 - Following aliases isn't proved to end, though it stops at the first repeat.
 - The proofs about messages use messages of type Int, but the code never reads a message.
 
@@ -258,5 +282,7 @@ under generated `Options`, and with every limit up to the personal chain's lengt
 tables with and without an alias, to check that adding a region leaves the other regions alone, and
 that respelling a script as a region changes no script. Other generated tests check that a usual
 script never overrules a region's row, and that a swap counts as a likely row and keeps its readers
-in their script, in the choice and the chain. Tags and headers are tested on examples and on
-generated ones.
+in their script, in the choice and the chain. They also check that no further alias takes an implied
+script, that a usual region never overrules a script's row, that a row for a dropped region covers
+that locale and no other region, and that likely rows which agree are accepted. Tags and headers are
+tested on examples and on generated ones.

@@ -1,5 +1,9 @@
 # Reviews
 
+Each review describes the commit that it names. Since then, bugs 1 to 4 and point 3 have been fixed,
+and the second table of point 14 is accepted. The owner settled bug 5 and point 1 as they are, and
+README.md gives both.
+
 ## 2027-01-06, at 9d5ea04
 Three bugs, all where two or more aliases meet. Every answer below was seen from a program outside
 the project that imports the package. The default is en, and tables that aren't named are empty.

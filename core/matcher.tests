@@ -235,3 +235,12 @@ test "likely rows that agree are accepted when a usual region leads them to one 
   expect outcome(tables, "en zh-CN zh-Hant", "zh") == "equivalent [zh-CN, en]"
   expect outcome(tables, "en zh-CN zh-Hant", "zh-HK") == "equivalent [zh-Hant, en]"
 }
+
+// README.md gives this limit.
+test "a side with no language is filled out like any other tag" {
+  likely = "und>en-Latn-US en>en-Latn-US"
+  expect nearness(naming_tables("", likely, distances: [("und-CH", "de", 3)]), "en de", "en-CH")
+    == "de low at 3"
+  expect outcome(naming_tables("", likely, "und-CH>de"), "en de en-CH", "en-CH")
+    == "exact [en-CH, de, en]"
+}

@@ -136,7 +136,7 @@ test "only an alias within one language, from a script alone to a region alone, 
     == "zh-TW"
 }
 
-// This is an open question in NOTES.md.
+// README.md gives this limit.
 test "a usual script that's also swapped for a region is a loop" {
   expect Naming.new(row_list("zh>zh-Hans zh-Hans>zh-CN"), []) fails :alias_loop(_)
   expect filled("zh>zh-CN zh-Hans>zh-CN", "", "zh") == "zh-Hans-CN"

@@ -17,7 +17,9 @@ pub type Tables {
 }
 
 // Any table may be left out. In an alias, "und" with a script or region stands for any language. In
-// the other tables it only stands for a tag that names no language.
+// the other tables it stands for a tag that names no language, and a side of a row of parents or
+// distances is filled out like any such tag. So if und-CH is guessed to be English, it covers
+// en-CH.
 // - aliases: an old name and its replacement, as in ("iw", "he") or ("und-DD", "und-DE").
 // - likely: a locale and its likely parts, as in ("zh-TW", "zh-Hant-TW").
 // - parents: a child and its parent, as in ("es-MX", "es-419"), or "root" if it has none.
