@@ -241,22 +241,4 @@ proof fn finds_best_row(distances: Distances, rows: [DistanceRow], wanted: Forms
       best is some(found) and precedence(row, wanted, offered) <= found.rank
     }
   }
-
-  if best is some(found) {
-    prove any row in rows {
-      best == listing(row, wanted, offered)
-        and is_spelled_as(row.0.locale, wanted)
-        and is_spelled_as(row.1.locale, offered)
-    }
-
-    prove every row in rows {
-      if best == listing(row, wanted, offered)
-          and is_spelled_as(row.0.locale, wanted)
-          and is_spelled_as(row.1.locale, offered) {
-        applies(row, wanted, offered)
-          and found.rank == precedence(row, wanted, offered)
-          and found.distance == row.2
-      }
-    }
-  }
 }

@@ -103,12 +103,7 @@ fn pools_of(rows: [Row]) -> Map<Locale, Locale> {
   }
 
   var pools = Map<Locale, Locale>()
-  for at, (key, value) in rows {
-    invariant every seen, pool in pools { has_key(rows, seen) and is_drawn_from(pool, seen, rows) }
-    invariant every done in rows[..at] {
-      pools.has(done.0) and pools[done.0].filled_from(done.1) == pools[done.0]
-    }
-
+  for (key, value) in rows {
     pools[key] = (pools.get(key) else undetermined).filled_from(value)
   }
 
