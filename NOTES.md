@@ -1,11 +1,5 @@
 # Notes
 
-## Open questions
-- With the alias `("pt-BR", "pt")`, should a row for pt-BR and a row for pt be allowed to differ, as
-  the distances `("pt-BR", "es", 10)` and `("pt", "es", 20)` do? The first no longer covers other
-  regions, so it could outrank the second for Brazil. For now they're still refused, like any rows
-  for an old name and a new one that disagree, since the locale pt is named by both.
-
 ## Rules that must always hold
 Here and below, a plain "chain" is the ordinary one, which `choose` gives.
 
@@ -52,7 +46,8 @@ Here and below, a plain "chain" is the ordinary one, which `choose` gives.
   of their keys, the table is accepted and that tag keeps its last new name.
 - A row of likely parts for an old name counts for the new name, unless that has a row of its own
   or the old name has all three parts. In the other tables, rows for an old name and a new one are
-  refused if they disagree.
+  refused if they disagree. That goes for rows for pt-BR and for pt too, with the alias
+  `("pt-BR", "pt")`, since both name the locale pt.
 - A likely row doesn't follow a name with all three parts to one whose script or region contradicts
   it, or any further.
 - Likely rows for several old names add up under their new name, and are refused only if they give
