@@ -1,13 +1,8 @@
-import ./helpers { row_list, tag }
+import ./helpers { refusal, row_list, tag }
 
 fn resolved(rows: Str, name: Str) -> Text {
   names = Aliases.new(row_list(rows)).names(tag(name))
   "{names[names.size - 1]}"
-}
-
-fn refusal(rows: Str) -> Text? {
-  _ = Aliases.new(row_list(rows)) catch e { return "{e}" }
-  none
 }
 
 test "a row replaces the parts that it names, and fills gaps" {

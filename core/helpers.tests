@@ -1,3 +1,5 @@
+// What the example tests share. They write tags as "en fr-CA", and rows as "iw>he sh>sr-Latn".
+
 import ./distances { Distance }
 import ./naming { Forms }
 import ./rows { Row }
@@ -11,79 +13,67 @@ pub fn tag(text: Str) -> Locale {
 // The forms of a tag that no table changes.
 pub fn as_written(text: Str) -> Forms { Forms { full: tag(text), canonical: tag(text) } }
 
-// Reads tags that are separated by spaces.
 pub fn tag_list(text: Str) -> List<Locale> { text.words().map(word => tag(word)) }
 
-// Reads rows that are written as "iw>he sh>sr-Latn".
 pub fn row_list(text: Str) -> List<Row> {
+  split_rows(text).map(((key, value)) => (tag(key), tag(value)))
+}
+
+fn split_rows(text: Str) -> List<(Text, Text)> {
   text.words().map(word => {
     (key, value) = word.cut('>')
-    (tag(key), tag(value else panic("a row has two sides")))
+    (Text(key), Text(value else panic("a row has two sides")))
   })
 }
 
-// Makes tables from rows that are written as for `row_list`.
-pub fn naming_tables(
-  aliases: Str,
-  likely: Str,
+pub fn tables_of(
+  aliases: Str = "",
+  likely: Str = "",
   parents: Str = "",
   distances: [(Text, Text, Distance)] = [],
+  scripts: Str = "",
 ) -> Tables {
   Tables.new(
-    aliases: as_text(row_list(aliases)),
-    likely: as_text(row_list(likely)),
-    parents: as_text(row_list(parents)),
+    aliases: split_rows(aliases),
+    likely: split_rows(likely),
+    parents: split_rows(parents),
     distances: distances,
-  ) catch e {
-    panic("{e}")
-  }
+    scripts: split_rows(scripts),
+  )
 }
 
-fn as_text(rows: [Row]) -> List<(Text, Text)> { rows.map(((key, value)) => ("{key}", "{value}")) }
+// Returns the message with which these tables are refused, if they are.
+pub fn refusal(aliases: Str = "", likely: Str = "", parents: Str = "") -> Text? {
+  _ = tables_of(aliases, likely, parents) catch e { return "{e}" }
+  none
+}
 
-// A few rows in the style of Unicode's CLDR.
-pub fn sample_tables() -> Tables {
-  Tables.new(
-    aliases: [("iw", "he"), ("sh", "sr-Latn"), ("und-UK", "und-GB")],
-    likely: [
-      ("und", "en-Latn-US"),
-      ("da", "da-Latn-DK"),
-      ("de", "de-Latn-DE"),
-      ("en", "en-Latn-US"),
-      ("es", "es-Latn-ES"),
-      ("fr", "fr-Latn-FR"),
-      ("gsw", "gsw-Latn-CH"),
-      ("he", "he-Hebr-IL"),
-      ("hi", "hi-Deva-IN"),
-      ("nb", "nb-Latn-NO"),
-      ("pt", "pt-Latn-BR"),
-      ("ru", "ru-Cyrl-RU"),
-      ("sr", "sr-Cyrl-RS"),
-      ("sr-ME", "sr-Latn-ME"),
-      ("zh", "zh-Hans-CN"),
-      ("zh-Hant", "zh-Hant-TW"),
-      ("zh-TW", "zh-Hant-TW"),
-      ("zh-HK", "zh-Hant-HK"),
-      ("zh-MO", "zh-Hant-MO"),
-    ],
-    parents: [
-      ("en-AU", "en-001"),
-      ("en-GB", "en-001"),
-      ("en-IN", "en-001"),
-      ("es-MX", "es-419"),
-      ("es-AR", "es-419"),
-      ("pt-AO", "pt-PT"),
-      ("zh-MO", "zh-HK"),
-      ("hi-Latn", "en-IN"),
-    ],
-    distances: [
-      ("nb", "da", 8),
-      ("gsw", "de", 4),
-      ("sr", "sr-Latn", 5),
-      ("hi", "en", 40),
-      ("ru", "de", 51),
-    ],
-  ) catch e {
+// Returns a tag as these aliases and likely rows fill it out.
+pub fn filled(aliases: Str, likely: Str, name: Str) -> Text {
+  "{tables_of(aliases, likely).fill_out(tag(name))}"
+}
+
+// A few rows in the style of Unicode's CLDR, and any more that a test gives.
+pub fn sample_tables(more_parents: Str = "", scripts: Str = "") -> Tables {
+  likely = "und>en-Latn-US ar>ar-Arab-EG ca>ca-Latn-ES da>da-Latn-DK de>de-Latn-DE en>en-Latn-US "
+    + "es>es-Latn-ES fr>fr-Latn-FR gsw>gsw-Latn-CH he>he-Hebr-IL hi>hi-Deva-IN nb>nb-Latn-NO "
+    + "pt>pt-Latn-BR ru>ru-Cyrl-RU sr>sr-Cyrl-RS sr-ME>sr-Latn-ME uk>uk-Cyrl-UA zh>zh-Hans-CN "
+    + "zh-Hant>zh-Hant-TW zh-TW>zh-Hant-TW zh-HK>zh-Hant-HK zh-MO>zh-Hant-MO"
+
+  parents =
+    "en-AU>en-001 en-GB>en-001 en-IN>en-001 es-MX>es-419 es-AR>es-419 pt-AO>pt-PT zh-MO>zh-HK "
+      + "hi-Latn>en-IN {more_parents}"
+
+  distances: List<(Text, Text, Distance)> = [
+    ("ca", "es", 20),
+    ("nb", "da", 8),
+    ("gsw", "de", 4),
+    ("sr", "sr-Latn", 5),
+    ("hi", "en", 40),
+    ("ru", "de", 51),
+  ]
+
+  tables_of("iw>he sh>sr-Latn und-UK>und-GB", likely, parents, distances, scripts) catch e {
     panic("{e}")
   }
 }

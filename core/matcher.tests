@@ -1,5 +1,4 @@
-import ./helpers { naming_tables, row_list, sample_tables, tag, tag_list }
-import ./naming { Naming }
+import ./helpers { sample_tables, tables_of, tag, tag_list }
 
 // The last supported locale is the default.
 fn choice(supported: Str, requested: Str, options: Options = Options {}) -> Choice {
@@ -115,13 +114,13 @@ fn outcome(tables: Tables, supported: Str, request: Str) -> Text {
 }
 
 test "an alias from zh to zh-Hans leaves Traditional regions their script" {
-  tables = naming_tables("zh>zh-Hans", "zh-TW>zh-Hant-TW")
+  tables = tables_of("zh>zh-Hans", "zh-TW>zh-Hant-TW")
   expect outcome(tables, "en zh-Hans zh-Hant", "zh-TW") == "high [zh-Hant, en]"
   expect outcome(tables, "en zh-Hans zh-TW", "zh-TW") == "exact [zh-TW, en]"
 }
 
 test "the likely parts choose between the scripts, and the alias covers other regions" {
-  tables = naming_tables("zh>zh-Hans", chinese_rows)
+  tables = tables_of("zh>zh-Hans", chinese_rows)
   expect outcome(tables, "en zh-Hans zh-Hant", "zh-TW") == "equivalent [zh-Hant, en]"
   expect outcome(tables, "en zh-Hans zh-Hant", "zh-HK") == "high [zh-Hant, en]"
   expect outcome(tables, "en zh-Hans zh-Hant", "zh") == "equivalent [zh-Hans, en]"
@@ -133,7 +132,7 @@ test "the likely parts choose between the scripts, and the alias covers other re
 const swaps = "zh-Hant>zh-TW zh-Hans>zh-CN"
 
 test "an alias from zh-Hant to zh-TW says that zh-TW is Traditional" {
-  tables = naming_tables(swaps, "")
+  tables = tables_of(swaps, "")
   expect outcome(tables, "en zh-CN zh-TW", "zh-Hant-HK") == "high [zh-TW, en]"
   expect outcome(tables, "en zh-CN zh-TW", "zh-Hans-SG") == "high [zh-CN, en]"
   expect outcome(tables, "en zh-CN zh-TW", "zh-Hant") == "equivalent [zh-TW, en]"
@@ -141,24 +140,24 @@ test "an alias from zh-Hant to zh-TW says that zh-TW is Traditional" {
 
 test "such aliases keep two scripts of one region out of each other's chains" {
   request = each("zh-Hans-HK", "zh-Hant-HK")
-  expect outcome(naming_tables(swaps, ""), "en zh-Hans-HK zh-Hant-HK", request)
+  expect outcome(tables_of(swaps, ""), "en zh-Hans-HK zh-Hant-HK", request)
     == "exact [{request}, en]"
 }
 
 test "such an alias outranks the likely row for the bare language" {
-  tables = naming_tables("zh-Hant>zh-TW", "zh>zh-Hans-CN")
+  tables = tables_of("zh-Hant>zh-TW", "zh>zh-Hans-CN")
   expect outcome(tables, "en zh zh-TW", "zh-Hant") == "equivalent [zh-TW, en]"
 }
 
 test "such an alias outranks the language's usual script" {
-  tables = naming_tables("zh>zh-Hans zh-Hant>zh-TW", "")
+  tables = tables_of("zh>zh-Hans zh-Hant>zh-TW", "")
   expect outcome(tables, "en zh-Hans zh-TW", "zh-Hant") == "equivalent [zh-TW, en]"
   expect outcome(tables, "en zh-Hans zh-TW", "zh-Hant-HK") == "high [zh-TW, en]"
   expect outcome(tables, "en zh-Hans zh-TW", "zh-SG") == "high [zh-Hans, en]"
 }
 
 test "a script that an alias only respells isn't replaced by a further alias" {
-  tables = naming_tables("zh-Hans>zh zh-HK>zh-Hant", "zh>zh-Hans-CN zh-HK>zh-Hant-HK")
+  tables = tables_of("zh-Hans>zh zh-HK>zh-Hant", "zh>zh-Hans-CN zh-HK>zh-Hant-HK")
   expect outcome(tables, "en zh zh-Hant", "zh-Hans-HK") == "equivalent [zh, en]"
   expect outcome(tables, "en zh zh-Hant", "zh-HK") == "equivalent [zh-Hant, en]"
 
@@ -169,7 +168,7 @@ test "a script that an alias only respells isn't replaced by a further alias" {
 }
 
 test "a reader of Cyrillic in Montenegro isn't given Latin" {
-  tables = naming_tables("sr-Cyrl>sr sr-ME>sr-Latn", "sr>sr-Cyrl-RS")
+  tables = tables_of("sr-Cyrl>sr sr-ME>sr-Latn", "sr>sr-Cyrl-RS")
   expect outcome(tables, "en sr sr-Latn", "sr-Cyrl-ME") == "equivalent [sr, en]"
   expect outcome(tables, "en sr sr-Latn", "sr-ME") == "equivalent [sr-Latn, en]"
 }
@@ -183,7 +182,7 @@ fn nearness(tables: Tables, supported: Str, requested: Str) -> Text {
 
 test "a distance from pt-BR doesn't cover Angola when an alias drops BR" {
   likely = each("pt>pt-Latn-BR", "")
-  tables = naming_tables("pt-BR>pt", likely, "pt-AO>pt-PT", [("pt-BR", "pt-PT", 10)])
+  tables = tables_of("pt-BR>pt", likely, "pt-AO>pt-PT", [("pt-BR", "pt-PT", 10)])
   expect nearness(tables, "en pt pt-PT", "pt-AO") == "pt-PT high at 4"
   expect outcome(tables, "en pt pt-PT", "pt-AO") == "high [pt-PT, pt, en]"
   expect nearness(tables, "en pt-PT", "pt-AO") == "pt-PT high at 4"
@@ -191,7 +190,7 @@ test "a distance from pt-BR doesn't cover Angola when an alias drops BR" {
 }
 
 test "a distance to en-US doesn't cover en-GB when an alias drops US" {
-  tables = naming_tables("en-US>en", "en>en-Latn-US", distances: [("en-AU", "en-US", 10)])
+  tables = tables_of("en-US>en", "en>en-Latn-US", distances: [("en-AU", "en-US", 10)])
   expect nearness(tables, "en en-GB fr", "en-AU fr") == "en-GB high at 4"
   expect nearness(tables, "en", "en-AU") == "en high at 10"
 }
@@ -199,13 +198,13 @@ test "a distance to en-US doesn't cover en-GB when an alias drops US" {
 const regional_rows = "zh>zh-Hans-CN zh-TW>zh-Hant-TW zh-HK>zh-Hant-HK"
 
 test "Hong Kong's parent isn't Taiwan's when an alias drops HK" {
-  tables = naming_tables("zh-HK>zh-Hant", regional_rows, "zh-HK>zh-CN")
+  tables = tables_of("zh-HK>zh-Hant", regional_rows, "zh-HK>zh-CN")
   expect outcome(tables, "en zh-CN zh-TW", "zh-TW") == "exact [zh-TW, en]"
   expect outcome(tables, "en zh-CN zh-HK", "zh-HK") == "exact [zh-HK, zh-CN, en]"
 }
 
 test "an alias from zh to zh-CN leaves Traditional Chinese its main region" {
-  tables = naming_tables(each("zh>zh-CN", "zh>zh-Hans-CN"), chinese_rows)
+  tables = tables_of(each("zh>zh-CN", "zh>zh-Hans-CN"), chinese_rows)
   supported = "en zh-CN zh-HK zh-TW"
   expect outcome(tables, supported, "zh-HK") == "exact [zh-HK, zh-TW, en]"
   expect outcome(tables, supported, "zh-Hant") == "equivalent [zh-TW, en]"
@@ -215,7 +214,7 @@ test "an alias from zh to zh-CN leaves Traditional Chinese its main region" {
 
 test "Macao keeps its likely script when further aliases drop its region" {
   aliases = each("zh>zh-Hans", "zh>zh-Hans-CN") + " und-MO>und-HK zh-HK>zh-Hant"
-  tables = naming_tables(aliases, "zh-MO>zh-Hant-MO zh-HK>zh-Hant-HK")
+  tables = tables_of(aliases, "zh-MO>zh-Hant-MO zh-HK>zh-Hant-HK")
   expect outcome(tables, "en zh-Hans zh-Hant", each("zh-MO", "zh-HK")) == "equivalent [zh-Hant, en]"
   expect outcome(tables, "en zh-Hans zh-Hant", "zh") == "equivalent [zh-Hans, en]"
   expect outcome(tables, "en zh-Hans zh-Hant", "zh-SG") == "high [zh-Hans, en]"
@@ -223,15 +222,15 @@ test "Macao keeps its likely script when further aliases drop its region" {
 
 test "likely rows that agree are accepted when their keys have one new name" {
   (aliases, likely) = ("zh>zh-Hans zh-CN>zh-Hans", "zh>zh-Hans-CN zh-CN>zh-Hans-CN")
-  expect outcome(naming_tables(aliases, likely), "en zh-Hans", each("zh", "zh-CN"))
+  expect outcome(tables_of(aliases, likely), "en zh-Hans", each("zh", "zh-CN"))
     == "equivalent [zh-Hans, en]"
 
   at_odds = each("{likely} zh-TW>zh-Hant-TW zh-TW>zh-Hans-TW", "zh>zh-Hans-CN zh-CN>zh-Hant-CN")
-  expect Naming.new(row_list(aliases), row_list(at_odds)) fails :conflict(_)
+  expect tables_of(aliases, at_odds) fails :conflict(_)
 }
 
 test "likely rows that agree are accepted when a usual region leads them to one name" {
-  tables = naming_tables("zh>zh-CN zh-HK>zh-Hant", "zh-HK>zh-Hant-HK zh-Hant>zh-Hant-TW")
+  tables = tables_of("zh>zh-CN zh-HK>zh-Hant", "zh-HK>zh-Hant-HK zh-Hant>zh-Hant-TW")
   expect outcome(tables, "en zh-CN zh-Hant", "zh") == "equivalent [zh-CN, en]"
   expect outcome(tables, "en zh-CN zh-Hant", "zh-HK") == "equivalent [zh-Hant, en]"
 }
@@ -239,8 +238,8 @@ test "likely rows that agree are accepted when a usual region leads them to one 
 // README.md gives this limit.
 test "a side with no language is filled out like any other tag" {
   likely = "und>en-Latn-US en>en-Latn-US"
-  expect nearness(naming_tables("", likely, distances: [("und-CH", "de", 3)]), "en de", "en-CH")
+  expect nearness(tables_of(likely: likely, distances: [("und-CH", "de", 3)]), "en de", "en-CH")
     == "de low at 3"
-  expect outcome(naming_tables("", likely, "und-CH>de"), "en de en-CH", "en-CH")
+  expect outcome(tables_of(likely: likely, parents: "und-CH>de"), "en de en-CH", "en-CH")
     == "exact [en-CH, de, en]"
 }

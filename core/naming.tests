@@ -1,5 +1,5 @@
 import random
-import ./helpers { row_list, tag }
+import ./helpers { filled, row_list, tag }
 
 test "aliases apply before the gaps are filled" {
   naming = Naming.new(row_list("sh>sr-Latn"), row_list("sr>sr-Cyrl-RS"))
@@ -41,10 +41,6 @@ test "several regions may be old names for one script" {
 test "rows that disagree are refused if neither outranks the other" {
   likely = each("iw>iw-Latn heb>heb-Hebr", "iw>iw-Latn iw>iw-Hebr he>he-Hebr")
   expect Naming.new(row_list("iw>he heb>he"), row_list(likely)) fails :conflict(_)
-}
-
-fn filled(aliases: Str, likely: Str, name: Str) -> Text {
-  "{Naming.new(row_list(aliases), row_list(likely)).fill_out(tag(name))}"
 }
 
 test "a language's usual script gives way to a likely row for the region" {

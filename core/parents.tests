@@ -1,13 +1,8 @@
-import ./helpers { row_list, tag, tag_list }
+import ./helpers { refusal, row_list, tag, tag_list }
 
 fn unfenced(rows: [Row]) -> Parents { Parents.new(rows, Fence.new([])) }
 
 fn lineage(rows: Str, name: Str) -> List<Locale> { unfenced(row_list(rows)).lineage(tag(name)) }
-
-fn refusal(rows: Str) -> Text? {
-  _ = unfenced(row_list(rows)) catch e { return "{e}" }
-  none
-}
 
 // Without a row, the region is dropped and the script is kept.
 expect lineage("", "zh-Hant-TW") == tag_list("zh-Hant-TW zh-Hant")
@@ -17,18 +12,19 @@ expect lineage("nb>no", "nb-NO") == tag_list("nb-NO nb no")
 expect lineage("pt-PT>root", "pt-PT") == tag_list("pt-PT")
 
 test "a loop is refused, and named" {
-  expect refusal("aa>aa") == "the parents loop: aa -> aa"
-  expect refusal("aa>bb bb>cc cc>bb") == "the parents loop: bb -> cc -> bb"
-  expect refusal("aa>bb cc>dd dd>cc") == "the parents loop: cc -> dd -> cc"
+  expect refusal(parents: "aa>aa") == "the parents loop: aa -> aa"
+  expect refusal(parents: "aa>bb bb>cc cc>bb") == "the parents loop: bb -> cc -> bb"
+  expect refusal(parents: "aa>bb cc>dd dd>cc") == "the parents loop: cc -> dd -> cc"
 }
 
 test "a loop through an ordinary parent is refused too" {
-  expect refusal("en>en-GB") == "the parents loop: en -> en-GB -> en"
-  expect refusal("aa>bb-US bb>aa-US") == "the parents loop: aa -> bb-US -> bb -> aa-US -> aa"
+  expect refusal(parents: "en>en-GB") == "the parents loop: en -> en-GB -> en"
+  expect refusal(parents: "aa>bb-US bb>aa-US")
+    == "the parents loop: aa -> bb-US -> bb -> aa-US -> aa"
   expect lineage("en>en-GB en-GB>root", "en-US") == tag_list("en-US en en-GB")
 }
 
-expect refusal("es-MX>es-419 es-MX>es-US") == "two rows of parents disagree about es-MX"
+expect refusal(parents: "es-MX>es-419 es-MX>es-US") == "two rows of parents disagree about es-MX"
 
 // Each of six locales has no row, or a row to one of the six. That's 117,649 tables.
 test "every small table is refused exactly if climbing it never ends" {

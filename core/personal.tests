@@ -1,37 +1,12 @@
-import ./helpers { tag, tag_list }
-
-fn tables_with(scripts: [(Text, Text)] = [], parents: [(Text, Text)] = []) -> Tables {
-  regional: List<(Text, Text)> = [
-    ("en-AU", "en-001"),
-    ("en-GB", "en-001"),
-    ("es-AR", "es-419"),
-    ("es-MX", "es-419"),
-  ]
-  Tables.new(
-    likely: [
-      ("en", "en-Latn-US"),
-      ("es", "es-Latn-ES"),
-      ("ca", "ca-Latn-ES"),
-      ("fr", "fr-Latn-FR"),
-      ("ar", "ar-Arab-EG"),
-      ("ru", "ru-Cyrl-RU"),
-      ("uk", "uk-Cyrl-UA"),
-      ("zh", "zh-Hans-CN"),
-      ("zh-TW", "zh-Hant-TW"),
-    ],
-    parents: regional + parents,
-    distances: [("ca", "es", 20)],
-    scripts: scripts,
-  )
-}
+import ./helpers { sample_tables, tag, tag_list }
 
 // The first supported locale is the default.
-fn matcher_for(supported: Str, tables: Tables = tables_with()) -> Matcher {
+fn matcher_for(supported: Str, tables: Tables = sample_tables()) -> Matcher {
   locales = tag_list(supported)
   Matcher.new(tables, locales, locales[0])
 }
 
-fn limited(supported: Str, limit: Size?, tables: Tables = tables_with()) -> Matcher {
+fn limited(supported: Str, limit: Size?, tables: Tables = sample_tables()) -> Matcher {
   locales = tag_list(supported)
   Matcher.new(tables, locales, locales[0], Options { max_personal_chain: limit })
 }
@@ -118,7 +93,7 @@ test "each locale is followed by its own ordinary chain" {
 
 test "a default that's a neighbour ends the chain" {
   supported = tag_list("en es-MX es-AR es fr")
-  expect Matcher.new(tables_with(), supported, tag("es-MX")).gives("es-AR fr") == "es-AR es es-MX"
+  expect Matcher.new(sample_tables(), supported, tag("es-MX")).gives("es-AR fr") == "es-AR es es-MX"
 }
 
 test "the chain keeps to the choice's script" {
@@ -131,7 +106,7 @@ test "the chain keeps to the choice's script" {
 test "a row of scripts lets in one more script, for a locale that's in reach" {
   expect matcher_for("en ar fr ru").gives("ar fr") == "ar en"
 
-  shop = matcher_for("en ar fr ru", tables_with(scripts: [("arab", "LATN"), ("Latn", "Cyrl")]))
+  shop = matcher_for("en ar fr ru", sample_tables(scripts: "arab>LATN Latn>Cyrl"))
   expect shop.gives(each("ar fr", "ar ru fr")) == "ar fr en"
   expect shop.gives("ar") == "ar en"
   expect shop.gives("fr ar") == "fr en"
@@ -145,7 +120,7 @@ test "languages need likely scripts to share a chain" {
 }
 
 test "a row of parents changes the script only in the choice's own chain" {
-  tables = tables_with(parents: [("fr", "ru"), ("ru", "es")])
+  tables = sample_tables(more_parents: "fr>ru ru>es")
   shop = matcher_for("en de-Latn fr ru es uk", tables)
   expect shop.gives("fr uk") == "fr ru es en"
 
@@ -164,7 +139,8 @@ test "an added locale's ordinary chain stops at the default" {
 
 test "the default takes part in a tie from its place in the supported list" {
   (supported, expected) = each(("ca fr-BE fr-CH", "ca fr-BE fr-CH"), ("ca fr-CH fr-BE", "ca fr-CH"))
-  expect Matcher.new(tables_with(), tag_list(supported), tag("fr-CH")).gives("ca fr-CA") == expected
+  expect Matcher.new(sample_tables(), tag_list(supported), tag("fr-CH")).gives("ca fr-CA")
+    == expected
 }
 
 test "a locale that's supported or requested twice appears once" {
@@ -239,7 +215,7 @@ test "a limit never parts the choice from its ancestors, so their messages aren'
 
 test "a limit keeps all of the ordinary chain, even another spelling or another script" {
   expect limited("en es es-ES fr", 2).gives("es fr") == "es es-ES en"
-  expect limited("en fr ru ca", 2, tables_with(parents: [("fr", "ru")])).gives("fr ca")
+  expect limited("en fr ru ca", 2, sample_tables(more_parents: "fr>ru")).gives("fr ca")
     == "fr ru en"
 }
 

@@ -1,4 +1,4 @@
-import ./helpers { as_written, naming_tables, tag, tag_list }
+import ./helpers { as_written, tables_of, tag, tag_list }
 
 test "a row of parents applies however its locales are spelled" {
   tables = Tables.new(
@@ -97,7 +97,7 @@ test "aliases don't rename the scripts in a row of scripts" {
 }
 
 fn ancestors(aliases: Str, parents: Str, name: Str) -> Text {
-  "{naming_tables(aliases, "", parents).lineage(tag(name))}"
+  "{tables_of(aliases, "", parents).lineage(tag(name))}"
 }
 
 test "a row of parents for a dropped region is passed on by a row, but not to other regions" {
@@ -130,7 +130,7 @@ fn distance(tables: Tables, wanted: Str, offered: Str) -> Distance? {
 }
 
 test "a distance for a dropped region goes first, and leaves out the region that's guessed for it" {
-  tables = naming_tables("zh-HK>zh-Hant", "zh-Hant>zh-Hant-TW zh-TW>zh-Hant", distances: [
+  tables = tables_of("zh-HK>zh-Hant", "zh-Hant>zh-Hant-TW zh-TW>zh-Hant", distances: [
     ("zh-HK", "en", 1),
     ("zh-Hant", "en-GB", 2),
     ("zh-HK", "ja", 3),
