@@ -1,6 +1,7 @@
 // What the example tests share. They write tags as "en fr-CA", and rows as "iw>he sh>sr-Latn".
 
 import ./distances { Distance }
+import ./matcher { Matcher, Options }
 import ./naming { Forms }
 import ./rows { Row }
 import ./tables { Tables }
@@ -77,3 +78,30 @@ pub fn sample_tables(more_parents: Str = "", scripts: Str = "") -> Tables {
     panic("{e}")
   }
 }
+
+pub fn matcher_for(
+  supported: Str,
+  tables: Tables = sample_tables(),
+  default_tag: Str = "en",
+  options: Options = Options {},
+) -> Matcher {
+  Matcher.new(tables, tag_list(supported), tag(default_tag), options)
+}
+
+// Returns a choice's confidence, its distance and its chain, which begins with the chosen locale,
+// as in "high at 4: es-419 es en".
+pub fn outcome(matcher: Matcher, requested: Str) -> Text {
+  choice = matcher.choose(tag_list(requested))
+  distance: Text = if choice.reason is some(reason) { " at {reason.distance}" } else { "" }
+  "{choice.confidence.name}{distance}: {spaced(choice.chain)}"
+}
+
+pub fn chain_for(matcher: Matcher, requested: Str) -> Text {
+  spaced(matcher.choose(tag_list(requested)).chain)
+}
+
+pub fn personal_chain_for(matcher: Matcher, requested: Str) -> Text {
+  spaced(matcher.choose_personal(tag_list(requested)).chain.map(link => link.locale))
+}
+
+fn spaced(locales: [Locale]) -> Text { locales.map(locale => "{locale}").join(" ") }
