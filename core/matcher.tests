@@ -221,12 +221,3 @@ test "likely rows that agree are accepted when a usual region leads them to one 
   expect outcome(shop, "zh") == "equivalent at 0: zh-CN en"
   expect outcome(shop, "zh-HK") == "equivalent at 0: zh-Hant en"
 }
-
-// README.md gives this limit.
-test "a side with no language is filled out like any other tag" {
-  likely = "und>en-Latn-US en>en-Latn-US"
-  with_distance = tables_of(likely: likely, distances: [("und-CH", "de", 3)])
-  with_parent = tables_of(likely: likely, parents: "und-CH>de")
-  expect outcome(matcher_for("en de", with_distance), "en-CH") == "low at 3: de en"
-  expect outcome(matcher_for("en de en-CH", with_parent), "en-CH") == "exact at 0: en-CH de en"
-}

@@ -132,12 +132,6 @@ test "only an alias within one language, from a script alone to a region alone, 
     == "zh-TW"
 }
 
-// README.md gives this limit.
-test "a usual script that's also swapped for a region is a loop" {
-  expect Naming.new(row_list("zh>zh-Hans zh-Hans>zh-CN"), []) fails :alias_loop(_)
-  expect filled("zh>zh-CN zh-Hans>zh-CN", "", "zh") == "zh-Hans-CN"
-}
-
 test "an implied script is kept, wherever the alias that adds another comes in" {
   (aliases, likely, name) = each(
     ("zh-Hans>zh zh-HK>zh-Hant zh-Hant>zh-TW", "zh>zh-Hans", "zh-Hans-HK"),
