@@ -86,9 +86,11 @@ spec fn has_rows(other: Reading?, swaps: Swaps, rows: [Row]) -> Bool {
 fn new_renamer(aliases: Aliases, swaps: Swaps, rows: [Row]) -> Renamer {
   claim succeeds and identical(result.aliases, aliases) and identical(result.swaps, swaps)
 
-  keeper = Renamer { aliases, swaps, implying: none }
-  if aliases.dropping_scripts().all(old_name => swaps.upholds(old_name)) { return keeper }
-  Renamer { ..keeper, implying: Likely.new(undisputed(current_rows(keeper, rows))) }
+  draft = Renamer { aliases, swaps, keeping: :written_script }
+
+  // A swapped script is kept either way, so if no other is dropped, the rows aren't needed.
+  if aliases.dropping_scripts().all(old_name => swaps.upholds(old_name)) { return draft }
+  Renamer { ..draft, keeping: :implied_script(Likely.new(undisputed(current_rows(draft, rows)))) }
 }
 
 // Returns the user's rows of likely parts and those that swaps imply. An implied row gives way to a
@@ -255,7 +257,7 @@ fn Naming.read_locale(self, locale: Locale) -> (List<Locale>, Forms) {
   own_names = if is_renamed { regional.names(locale) } else { names }
   own = regional.forms(own_names)
   if regional.likely.regional_script(own.canonical) is not none
-      or regional.renamer.swaps.is_swapped(own_names) {
+      or regional.renamer.has_swapped_script(own_names) {
     return (own_names, own)
   }
 

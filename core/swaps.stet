@@ -41,16 +41,6 @@ pub fn Swaps.upholds(self, locale: Locale) -> Bool {
   @upheld.has(Locale { ..locale, region: none })
 }
 
-// Takes the names that the aliases give a locale, in order, and says whether they drop a script
-// that's swapped for a region.
-pub fn Swaps.is_swapped(self, names: [Locale]) -> Bool {
-  for at in 1..names.size {
-    if names[at].script is none and @upholds(names[at - 1]) { return true }
-  }
-
-  false
-}
-
 fn is_swap(alias: Row) -> Bool {
   (old_name, new_name) = alias
   old_name.language is not none
