@@ -33,14 +33,23 @@ pub fn Aliases.without_usual_scripts(self) -> Aliases {
   Aliases { rows }
 }
 
-// Returns the aliases without those that give a language its usual region, as from zh to zh-CN.
-pub fn Aliases.without_usual_regions(self) -> Aliases {
+// Returns the aliases without those that give a language its usual script or its usual region, as
+// from zh to zh-CN.
+pub fn Aliases.without_usual_parts(self) -> Aliases {
   var rows = copy @rows
-  rows.retain((old_name, new_name) => not is_usual(old_name, new_name) or new_name.region is none)
+  rows.retain((old_name, new_name) => not is_usual(old_name, new_name))
   Aliases { rows }
 }
 
-pub fn Aliases.has_usual_region(self, language: Subtag?) -> Bool {
+pub fn Aliases.gives_usual_scripts(self) -> Bool {
+  @rows.any((old_name, new_name) => is_usual(old_name, new_name) and new_name.script is not none)
+}
+
+pub fn Aliases.gives_usual_regions(self) -> Bool {
+  @rows.any((old_name, new_name) => is_usual(old_name, new_name) and new_name.region is not none)
+}
+
+pub fn Aliases.gives_usual_region_to(self, language: Subtag?) -> Bool {
   new_name = @rows.get(Locale { language }) else return false
   is_usual(Locale { language }, new_name) and new_name.region is not none
 }

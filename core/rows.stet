@@ -67,7 +67,7 @@ pub fn without_keys_of(rows: [Row], others: [Row]) -> List<Row> {
 }
 
 // Fills each row's gaps from the others that have its key, unless that's a key of the fixed rows.
-pub fn pooled(rows: [Row], fixed: [Row]) -> List<Row> {
+pub fn with_gaps_filled(rows: [Row], fixed: [Row]) -> List<Row> {
   claim result.size == rows.size
   claim every at, (key, value) in result {
     key == rows[at].0
@@ -78,7 +78,7 @@ pub fn pooled(rows: [Row], fixed: [Row]) -> List<Row> {
       }
   }
 
-  // Rows that were pooled only disagree if they gave different values for one part.
+  // Afterward, rows only disagree if they gave different values for one part.
   claim disagree(result) == any a in rows {
     any b in rows {
       a.0 == b.0 and if has_key(fixed, a.0) { a.1 != b.1 } else { contradict(a.1, b.1) }
