@@ -5,41 +5,39 @@ import ./lending { current_rows }
 import ./likely { Likely }
 import ./renamer { Renamer }
 import ./rows { Row, TableError, disagree, undisputed }
-import ./sides { Side }
 import ./swaps { Swaps }
-import ./tags { Locale }
+import ./tags { Locale, Subtag }
 
 // An alias from zh to zh-Hans only gives a language's usual script, and one from zh to zh-CN its
-// usual region. A locale that comes by that part in another way is read as if there were no such
-// aliases.
+// usual region. A locale that has that part of its own is read as if there were no such aliases, so
+// there are up to three readings of the tables.
 pub type Naming {
-  usual: Reading,
+  with_usual_parts: Reading,
 
-  // The tables without the usual scripts, or none if they have none. It's for a locale that has a
-  // script from its region's row, or keeps one that's swapped.
-  regional: Reading?,
+  // This is none if no alias gives a usual script.
+  without_usual_scripts: Reading?,
 
-  // The tables without either kind, or none if they have no usual regions. It's for a locale that
-  // has a region from its script's row.
-  plain: Reading?,
+  // This has neither kind of alias. It's none if no alias gives a usual region.
+  without_usual_parts: Reading?,
 }
 
-// Some aliases, and the likely parts under the names that they give.
+// Some of the aliases, and the likely parts under the names that they give.
 type Reading { renamer: Renamer, likely: Likely }
 
 pub fn Naming.new(alias_rows: [Row], likely_rows: [Row]) -> Naming fails TableError {
   spec all_swaps = Swaps.new(alias_rows, likely_rows)
   claim if succeeds {
-    (full, without_usual) = (result.usual, result.usual.renamer.aliases.without_usual_parts())
+    full = result.with_usual_parts
+    without_usual = full.renamer.aliases.without_usual_parts()
     full.renamer.aliases.holds(alias_rows)
       and identical(full.renamer.swaps, all_swaps)
       and full.likely.holds(current_rows(full.renamer, without_usual, likely_rows))
   }
 
   claim if succeeds {
-    without_usual = result.usual.renamer.aliases.without_usual_parts()
-    has_rows(result.regional, all_swaps, without_usual, likely_rows)
-      and has_rows(result.plain, all_swaps, without_usual, likely_rows)
+    without_usual = result.with_usual_parts.renamer.aliases.without_usual_parts()
+    has_rows(result.without_usual_scripts, all_swaps, without_usual, likely_rows)
+      and has_rows(result.without_usual_parts, all_swaps, without_usual, likely_rows)
   }
 
   claim if Aliases.new(alias_rows) returns aliases {
@@ -62,13 +60,19 @@ pub fn Naming.new(alias_rows: [Row], likely_rows: [Row]) -> Naming fails TableEr
   }
 
   renamer = maker.renamer_for(aliases)
-  usual = Reading { renamer, likely: Likely.new(maker.rows_for(renamer)) }
-  var naming = Naming { usual, regional: none, plain: none }
-  if aliases.gives_usual_scripts() {
-    naming.regional = maker.narrower_reading(aliases.without_usual_scripts())
+  var naming = Naming {
+    with_usual_parts: Reading { renamer, likely: Likely.new(maker.rows_for(renamer)) },
+    without_usual_scripts: none,
+    without_usual_parts: none,
   }
 
-  if aliases.gives_usual_regions() { naming.plain = maker.narrower_reading(maker.without_usual) }
+  if aliases.gives_usual_scripts() {
+    naming.without_usual_scripts = maker.narrower_reading(aliases.without_usual_scripts())
+  }
+
+  if aliases.gives_usual_regions() {
+    naming.without_usual_parts = maker.narrower_reading(maker.without_usual)
+  }
 
   naming
 }
@@ -118,6 +122,65 @@ pub data Forms {
   canonical: Locale,
 }
 
+// A locale as one reading has it.
+pub data Meaning {
+  // The locale as it was written, and then each name that the aliases give it.
+  names: List<Locale>,
+  forms: Forms,
+}
+
+// A locale has its language's usual parts, unless it has a region of its own, or else a script.
+pub fn Naming.meaning(self, locale: Locale) -> Meaning {
+  names = @with_usual_parts.names(locale)
+  if @with_own_region(names) is some(own) { return own }
+
+  usual = Meaning { names, forms: @with_usual_parts.forms(names) }
+  @with_own_script(usual) else usual
+}
+
+// A usual region gives way to the likely row for a locale's language and script. This takes the
+// names that all the aliases give, and returns none if the rule doesn't apply.
+fn Naming.with_own_region(self, usual_names: [Locale]) -> Meaning? {
+  reading = try @without_usual_parts
+
+  // If a locale's language had a usual region to give it, the locale would have been renamed.
+  written = usual_names[0]
+  if usual_names.size == 1 and written.language is not none { return none }
+
+  names = reading.names(written)
+  home = try reading.script_with_main_region(names)
+  aliases = @with_usual_parts.renamer.aliases
+  has_usual_region = aliases.gives_usual_region_to(home.language)
+    or names.any(name => aliases.gives_usual_region_to(name.language))
+  if has_usual_region { Meaning { names, forms: reading.forms(names) } } else { none }
+}
+
+// A usual script gives way to the likely row for a locale's language and region, and to a script
+// that's swapped for a region. This takes what all the aliases make of the locale, and returns none
+// if the rule doesn't apply.
+fn Naming.with_own_script(self, usual: Meaning) -> Meaning? {
+  reading = try @without_usual_scripts
+
+  // Fewer aliases can't rename a locale that all of them leave alone.
+  names: [Locale] = if usual.names.size == 1 { usual.names } else { reading.names(usual.names[0]) }
+  (forms, usual_script) = (reading.forms(names), usual.forms.full.script)
+  if reading.likely.regional_script(forms.canonical) is not none
+      or reading.renamer.has_swapped_script(names) {
+    Meaning { names, forms }
+  } else if usual_script != forms.full.script and reading.has_row_against(usual_script, names) {
+    Meaning { names, forms: @like_new_name(reading.renamer.current(names), forms) }
+  } else {
+    none
+  }
+}
+
+// Where it can keep its script, a locale stays the same as its new name, which may be given a usual
+// region.
+fn Naming.like_new_name(self, new_name: Locale, own: Forms) -> Forms {
+  forms = @with_usual_parts.forms(@with_usual_parts.names(new_name))
+  if forms.full.script == own.full.script { forms } else { own }
+}
+
 fn Reading.names(self, locale: Locale) -> List<Locale> { @renamer.aliases.names(locale) }
 
 fn Reading.forms(self, names: [Locale]) -> Forms {
@@ -126,78 +189,37 @@ fn Reading.forms(self, names: [Locale]) -> Forms {
   Forms { full, canonical: Locale { ..full, region: current.region } }
 }
 
-// Takes a locale's names in the plain reading. Says whether it has a script and no region, and a
-// row for its language and script gives one in place of a usual region. The language may be
-// guessed, but the script only if it's the one that was written.
-fn Naming.has_own_region(self, plain: Reading, names: [Locale]) -> Bool {
-  current = plain.renamer.current(names)
-  script = current.script else names[0].script
-  if script is none or current.region is not none { return false }
+// Takes a locale's names. If it has a script and no region, and a likely row gives that script one,
+// this returns its language and script.
+fn Reading.script_with_main_region(self, names: [Locale]) -> Locale? {
+  current = @renamer.current(names)
+  script = try (current.script else names[0].script)
+  if current.region is not none { return none }
 
+  // The language may be guessed, but the script only if it's the one that was written.
   is_complete = current.language is not none and current.script is not none
-  home = if is_complete { current } else { Locale { ..plain.likely.fill(current), region: none } }
-  home.script == script
-    and (plain.likely.has_main_region(home)
-      or (home != current and plain.likely.has_main_region(Locale { ..current, script })))
-    and (names + [home]).any(name => @usual.renamer.aliases.gives_usual_region_to(name.language))
+  home = if is_complete { current } else { Locale { ..@likely.fill(current), region: none } }
+  if home.script != script { return none }
+
+  // With no language, it may also have a row such as one for und-Hant.
+  has_row = @likely.has_main_region(home)
+    or (current.language is none and @likely.has_main_region(Locale { script }))
+  if has_row { home } else { none }
 }
 
-// Returns the names that a locale goes by, and its forms, in the reading that it calls for.
-fn Naming.read_locale(self, locale: Locale) -> (List<Locale>, Forms) {
-  // The other readings have fewer aliases, so they don't rename a locale that this one doesn't.
-  names = @usual.names(locale)
-  is_renamed = names.size > 1
-  if @plain is some(plain) and (is_renamed or locale.language is none) {
-    plain_names = plain.names(locale)
-    if @has_own_region(plain, plain_names) { return (plain_names, plain.forms(plain_names)) }
-  }
-
-  usual = @usual.forms(names)
-  regional = @regional else return (names, usual)
-  own_names = if is_renamed { regional.names(locale) } else { names }
-  own = regional.forms(own_names)
-  if regional.likely.regional_script(own.canonical) is not none
-      or regional.renamer.has_swapped_script(own_names) {
-    return (own_names, own)
-  }
-
-  // A region's row still counts if an alias has dropped that region, as from zh-HK to zh-Hant.
-  if usual.full.script == own.full.script { return (names, usual) }
-  by_rows = own_names.filter_map(name => regional.likely.regional_script(name))
-  if by_rows.is_empty() or usual.full.script == by_rows[0] { return (names, usual) }
-
-  // Where it can, the locale stays the same as its new name, which may be given a usual region.
-  as_new_name = @usual.forms(@usual.names(regional.renamer.current(own_names)))
-  (own_names, if as_new_name.full.script == own.full.script { as_new_name } else { own })
+// A region's row still counts if an alias drops that region, as from zh-HK to zh-Hant. This says
+// whether the first of a locale's regions to have a row is in some other script than this one.
+fn Reading.has_row_against(self, script: Subtag?, names: [Locale]) -> Bool {
+  names.filter_map(name => @likely.regional_script(name)).first() is some(by_row)
+    and script != by_row
 }
 
 pub fn Naming.forms(self, locale: Locale) -> Forms {
   claim result.canonical == Locale { ..result.full, region: result.canonical.region }
 
-  @read_locale(locale).1
+  @meaning(locale).forms
 }
 
 pub fn Naming.fill_out(self, locale: Locale) -> Locale { @forms(locale).full }
 
 pub fn Naming.canonical(self, locale: Locale) -> Locale { @forms(locale).canonical }
-
-// Reads one side of a row of parents or distances. A region that an alias only added is left out,
-// so with an alias from es to es-ES, a row for es still covers es-MX.
-pub fn Naming.row_side(self, written: Locale) -> Side {
-  // No alias turns a side that names a region into one for every region.
-  claim written.region is none or (result.locale.region else result.dropped_region) is not none
-
-  (names, forms) = @read_locale(written)
-  exact = forms.canonical
-  if written.region is none {
-    general = Locale { ..exact, region: none }
-    Side { locale: if names.any(name => general.patterns().has(name)) { general } else { exact } }
-  } else if exact.region is none {
-    Side {
-      locale: exact,
-      dropped_region: names.last_where(name => name.region is not none)?.region,
-    }
-  } else {
-    Side { locale: exact }
-  }
-}

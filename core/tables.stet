@@ -125,12 +125,12 @@ fn read_parents(naming: Naming, rows: [(Text, Text)]) -> List<ParentRow> fails B
   claim if succeeds {
     result.size == rows.size and every at, row in rows {
       (child, parent) = (Locale.parse(row.0), Locale.parse(row.1))
-      result[at].0 == naming.row_side(child)
+      result[at].0 == Side.new(naming, child)
         and result[at].1
           == if parent == undetermined {
             Side { locale: undetermined }
           } else {
-            naming.row_side(parent)
+            Side.new(naming, parent)
           }
     }
   }
@@ -138,8 +138,8 @@ fn read_parents(naming: Naming, rows: [(Text, Text)]) -> List<ParentRow> fails B
   parse_rows(rows).map(((child, parent)) => {
     // Root isn't a language, so an alias for "und" mustn't turn it into one.
     (
-      naming.row_side(child),
-      if parent == undetermined { Side { locale: parent } } else { naming.row_side(parent) },
+      Side.new(naming, child),
+      if parent == undetermined { Side { locale: parent } } else { Side.new(naming, parent) },
     )
   })
 }
@@ -154,12 +154,12 @@ fn read_distances(naming: Naming, rows: [(Text, Text, Distance)]) -> List<Distan
   claim if succeeds {
     result.size == rows.size and every at, row in rows {
       result[at]
-        == (naming.row_side(Locale.parse(row.0)), naming.row_side(Locale.parse(row.1)), row.2)
+        == (Side.new(naming, Locale.parse(row.0)), Side.new(naming, Locale.parse(row.1)), row.2)
     }
   }
 
   rows.map(((wanted, offered, distance)) => {
-    (naming.row_side(Locale.parse(wanted)), naming.row_side(Locale.parse(offered)), distance)
+    (Side.new(naming, Locale.parse(wanted)), Side.new(naming, Locale.parse(offered)), distance)
   })
 }
 
