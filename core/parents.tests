@@ -1,8 +1,11 @@
 import ./helpers { refusal, row_list, tag, tag_list }
+import ./rows { Row }
 
-fn unfenced(rows: [Row]) -> Parents { Parents.new(rows, Fence.new([])) }
+fn parents_of(rows: [Row]) -> Parents {
+  Parents.new(rows.map(((child, parent)) => (Side { locale: child }, Side { locale: parent })))
+}
 
-fn lineage(rows: Str, name: Str) -> List<Locale> { unfenced(row_list(rows)).lineage(tag(name)) }
+fn lineage(rows: Str, name: Str) -> List<Locale> { parents_of(row_list(rows)).lineage(tag(name)) }
 
 // Without a row, the region is dropped and the script is kept.
 expect lineage("", "zh-Hant-TW") == tag_list("zh-Hant-TW zh-Hant")
@@ -47,6 +50,6 @@ test "every small table is refused exactly if climbing it never ends" {
       if at < 6 { has_loop = true }
     }
 
-    if has_loop { expect unfenced(rows) fails :parent_loop(_) } else { _ = unfenced(rows) }
+    if has_loop { expect parents_of(rows) fails :parent_loop(_) } else { _ = parents_of(rows) }
   }
 }

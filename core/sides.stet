@@ -32,79 +32,3 @@ pub fn Side.new(naming: Naming, written: Locale) -> Side {
     Side { locale: exact }
   }
 }
-
-// A child and its parent, or "und" if it has none.
-pub type ParentRow = (Side, Side)
-
-// Keeps a narrow child's row from the other regions, which have that child as their parent only
-// because of the way that it's spelled.
-pub type Fence {
-  // The children that only have narrow rows.
-  narrow: Set<Locale>,
-
-  // The locales that inherit those rows all the same: the dropped region itself, and any whose own
-  // row names it as their parent.
-  heirs: Set<Locale>,
-}
-
-pub fn Fence.new(rows: [ParentRow]) -> Fence {
-  claim every child: Locale {
-    every parent: Locale {
-      result.stops(child, parent) == is_fenced(rows, child, parent)
-    }
-  }
-
-  var narrow = Set<Locale>(), wide = Set<Locale>(), heirs = Set<Locale>()
-  for at, (child, parent) in rows {
-    invariant every locale: Locale {
-      narrow.has(locale) == has_row(rows[..at], locale, is_narrow: true)
-    }
-
-    invariant every locale: Locale {
-      wide.has(locale) == has_row(rows[..at], locale, is_narrow: false)
-    }
-
-    invariant every locale: Locale { heirs.has(locale) == is_heir(rows[..at], locale) }
-
-    if child.dropped_region is none {
-      wide.add(child.locale)
-    } else {
-      narrow.add(child.locale)
-      heirs.add(Locale { ..child.locale, region: child.dropped_region })
-    }
-
-    if parent.dropped_region is not none { heirs.add(child.locale) }
-  }
-
-  Fence { narrow: narrow.difference(wide), heirs }
-}
-
-// Whether a child has this parent without inheriting the parent's own row.
-pub fn Fence.stops(self, child: Locale, parent: Locale) -> Bool {
-  child.region is not none
-    and parent == Locale { ..child, region: none }
-    and @narrow.has(parent)
-    and not @heirs.has(child)
-}
-
-spec fn is_fenced(rows: [ParentRow], child: Locale, parent: Locale) -> Bool {
-  child.region is not none
-    and parent == Locale { ..child, region: none }
-    and has_row(rows, parent, is_narrow: true)
-    and not has_row(rows, parent, is_narrow: false)
-    and not is_heir(rows, child)
-}
-
-spec fn has_row(rows: [ParentRow], child: Locale, is_narrow: Bool) -> Bool {
-  any row in rows {
-    row.0.locale == child and (row.0.dropped_region is not none) == is_narrow
-  }
-}
-
-spec fn is_heir(rows: [ParentRow], locale: Locale) -> Bool {
-  any (child, parent) in rows {
-    (child.dropped_region is not none
-        and locale == Locale { ..child.locale, region: child.dropped_region })
-      or (parent.dropped_region is not none and locale == child.locale)
-  }
-}

@@ -2,10 +2,10 @@
 
 import ./distances { Distance, DistanceRow, Distances, distances_disagree }
 import ./naming { Naming }
-import ./parents { Parents, has_loop, is_loop, reads_alike }
-import ./rows { Row, TableError, disagree }
+import ./parents { ParentRow, Parents, has_loop, is_loop, parents_disagree, reads_alike }
+import ./rows { Row, TableError }
 import ./scripts { Scripts }
-import ./sides { Fence, ParentRow, Side }
+import ./sides { Side }
 import ./tags { BadTag, Locale, undetermined }
 
 // Tables that have been checked. Several matchers can be made from one.
@@ -35,38 +35,36 @@ pub fn Tables.new(
   // Accepted tables have all the given rows and no others, and their parents don't loop.
   claim if succeeds {
     identical(result.naming, Naming.new(parse_rows(aliases), parse_rows(likely)))
-      and result.parents.holds(as_locales(read_parents(result.naming, parents)))
-      and identical(result.parents.fence, Fence.new(read_parents(result.naming, parents)))
+      and result.parents.holds(read_parents(result.naming, parents))
       and result.distances.holds(read_distances(result.naming, distances))
       and result.scripts.holds(scripts)
-      and not has_loop(as_locales(read_parents(result.naming, parents)), result.parents.fence)
+      and not has_loop(read_parents(result.naming, parents))
   }
 
   // Once the rows are read, they're only refused for a loop that's in them, or two that disagree.
   claim if parse_rows(aliases) returns alias_rows
       and parse_rows(likely) returns likely_rows
       and Naming.new(alias_rows, likely_rows) returns naming
-      and read_parents(naming, parents) returns parent_sides
+      and read_parents(naming, parents) returns parent_rows
       and read_distances(naming, distances) returns distance_rows
       and Scripts.new(scripts) succeeds {
-    (parent_rows, fence) = (as_locales(parent_sides), Fence.new(parent_sides))
-    has_conflict = disagree(parent_rows) or distances_disagree(distance_rows)
-    fails == (has_conflict or has_loop(parent_rows, fence))
+    has_conflict = parents_disagree(parent_rows) or distances_disagree(distance_rows)
+    fails == (has_conflict or has_loop(parent_rows))
       and if fails {
         (fails :conflict(_) and has_conflict)
-          or (fails :parent_loop(cycle) and is_loop(parent_rows, fence, cycle))
+          or (fails :parent_loop(cycle) and is_loop(parent_rows, cycle))
       }
   } else {
     fails and not (fails :parent_loop(_))
   }
 
   naming = Naming.new(parse_rows(aliases), parse_rows(likely))
-  parent_sides = read_parents(naming, parents)
+  parent_rows = read_parents(naming, parents)
   distance_rows = read_distances(naming, distances)
   script_table = Scripts.new(scripts)
   Tables {
     naming,
-    parents: Parents.new(as_locales(parent_sides), Fence.new(parent_sides)),
+    parents: Parents.new(parent_rows),
     distances: Distances.new(distance_rows),
     scripts: script_table,
   }
@@ -142,10 +140,6 @@ fn read_parents(naming: Naming, rows: [(Text, Text)]) -> List<ParentRow> fails B
       if parent == undetermined { Side { locale: parent } } else { Side.new(naming, parent) },
     )
   })
-}
-
-fn as_locales(rows: [ParentRow]) -> List<Row> {
-  rows.map(((child, parent)) => (child.locale, parent.locale))
 }
 
 fn read_distances(naming: Naming, rows: [(Text, Text, Distance)]) -> List<DistanceRow>
