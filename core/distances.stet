@@ -82,7 +82,20 @@ fn Distances.best_listing(self, wanted: Forms, offered: Forms) -> Listing? {
 }
 
 // A row's distance, and how well the row fits.
-data Listing { rank: Int, distance: Distance }
+data Listing { rank: RowFit, distance: Distance }
+
+// Each side's `Fit`, by its position. The greater one fits better, and the wanted side counts
+// first.
+data RowFit { wanted: Int, offered: Int }
+
+RowFit is Ordered
+
+// How closely a side names a locale. The cases are in order, from the loosest to the closest.
+// - any_region: the side is for every region.
+// - dropped_region: an alias dropped the side's region, and the locale is in that region.
+// - same_region: the side has the locale's region, which may only be a guess.
+// - new_name: an alias dropped the side's region, and the locale has the name that's left.
+type Fit = any_region | dropped_region | same_region | new_name
 
 fn improve(edit best: Listing?, rows: [DistanceRow], wanted: Forms, offered: Forms) {
   claim best == old best
@@ -97,19 +110,19 @@ fn improve(edit best: Listing?, rows: [DistanceRow], wanted: Forms, offered: For
   }
 }
 
-// The wanted side counts for more than the offered one.
 fn listing(row: DistanceRow, wanted: Forms, offered: Forms) -> Listing? {
-  Listing { rank: 4 * (try fit(row.0, wanted)) + (try fit(row.1, offered)), distance: row.2 }
+  rank = RowFit { wanted: Int(try fit(row.0, wanted)), offered: Int(try fit(row.1, offered)) }
+  Listing { rank, distance: row.2 }
 }
 
-// Takes a side that's spelled as the locale is, with or without its region. Returns a higher number
-// the more closely it names the locale, or none if it's for another region.
-fn fit(side: Side, locale: Forms) -> Int? {
-  dropped = side.dropped_region else return if side.locale.region is none { 0 } else { 2 }
-
-  // The locale's new name outranks a region that's only guessed for it.
-  region = locale.canonical.region else return 3
-  if region == dropped { 1 } else { none }
+// Takes a side that's spelled as the locale is, with or without its region. Returns none if it's
+// for another region.
+fn fit(side: Side, locale: Forms) -> Fit? {
+  match (side.dropped_region, locale.canonical.region) {
+    (none, _) => if side.locale.region is none { :any_region } else { :same_region }
+    (some(_), none) => :new_name
+    (some(dropped), some(region)) => if region == dropped { :dropped_region } else { none }
+  }
 }
 
 spec fn is_spelled_as(key: Locale, locale: Forms) -> Bool {
@@ -181,8 +194,8 @@ spec fn covers(side: Side, locale: Forms) -> Bool {
       or locale.canonical.region == side.dropped_region)
 }
 
-spec fn precedence(row: DistanceRow, wanted: Forms, offered: Forms) -> Int {
-  4 * side_precedence(row.0, wanted) + side_precedence(row.1, offered)
+spec fn precedence(row: DistanceRow, wanted: Forms, offered: Forms) -> (Int, Int) {
+  (side_precedence(row.0, wanted), side_precedence(row.1, offered))
 }
 
 // A side that names a region goes before one that doesn't. Among those, one that's spelled as the
@@ -238,7 +251,8 @@ proof fn finds_best_row(distances: Distances, rows: [DistanceRow], wanted: Forms
   spec best = distances.best_listing(wanted, offered)
   prove every row in rows {
     if applies(row, wanted, offered) {
-      best is some(found) and precedence(row, wanted, offered) <= found.rank
+      best is some(found)
+        and precedence(row, wanted, offered) <= (found.rank.wanted, found.rank.offered)
     }
   }
 }
