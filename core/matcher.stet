@@ -1,12 +1,12 @@
 // Picks the supported locale that's nearest to a person's requests.
 
-part personal
+part ranking, personal
 
 import ./chains { fallback_chain, follows_ancestors, runs_without_repeats }
 import ./distances { Distance }
 import ./offers { Offers }
 import ./parents { reads_alike }
-import ./profiles { Confidence, Profile, confidence, kinship }
+import ./profiles { Confidence, Kinship, Profile, confidence, kinship }
 import ./reports { Catalogs, Source }
 import ./tables { Tables }
 import ./tags { Locale }
@@ -77,8 +77,6 @@ pub fn Choice.report<Message>(self, ids: [Text], catalogs: Catalogs<Message>) ->
 
 // A position in the list of requests, and the distance from that request to the chosen locale.
 pub data Reason { position: Size, distance: Distance }
-
-type Candidate { locale: Locale, confidence: Confidence, reason: Reason }
 
 pub fn Matcher.new(
   take tables: Tables,
@@ -183,26 +181,10 @@ fn Matcher.best_candidate(self, requested: [Locale]) -> Candidate? {
     }
 
     candidate = @nearest(locale, position, named) else continue
-    if best is some(leader) and @cost(leader.reason) <= @cost(candidate.reason) { continue }
-    best = candidate
+    keep_better(edit best, candidate)
   }
 
   best
-}
-
-fn Matcher.cost(self, reason: Reason) -> i128 {
-  i128(reason.position) * @options.later_request + reason.distance
-}
-
-// Returns the first position of each request that names a region, by its filled-out form. Browsers
-// add a bare "es" after es-MX by themselves, so that shows no liking for Spain's Spanish.
-fn Matcher.named_regions(self, requested: [Locale]) -> Map<Locale, Int> {
-  var named = Map<Locale, Int>()
-  for position, locale in requested {
-    if locale.region is not none { _ = named.get_or_insert(@tables.fill_out(locale), position) }
-  }
-
-  named
 }
 
 // Returns the best offer for one request, if any is near enough.
@@ -225,51 +207,27 @@ fn Matcher.nearest(self, locale: Locale, position: Size, named: Map<Locale, Int>
   }
 
   wanted = Profile.new(@tables, locale)
-  var best: (Candidate, Rank)? = none
+  var best: Candidate? = none
   for at, offer in @offers.profiles {
-    invariant if best is some((found, rank)) {
-      found.reason.position == position
-        and @answers(found, locale)
-        and rank.0 == found.reason.distance
-        and rank.1 == Int(found.confidence)
+    invariant if best is some(found) {
+      found.reason.position == position and @answers(found, locale)
     }
 
     invariant every earlier in @offers.profiles[..at] {
-      if earlier.locale == locale { best is some((found, _)) and found.confidence == :exact }
+      if earlier.locale == locale { best is some(found) and found.confidence == :exact }
     }
 
     invariant every earlier in @offers.profiles[..at] {
       if @distance(locale, earlier.locale) is some(distance) {
-        best is some((found, _)) and found.reason.distance <= distance
+        best is some(found) and found.reason.distance <= distance
       }
     }
 
     distance = @distance_between(wanted, offer) else continue
-    fit = confidence(wanted, offer)
-    rank = (distance, Int(fit), @tie_break(wanted, offer, named))
-    if best is some((_, best_rank)) and best_rank <= rank { continue }
-    best = (
-      Candidate { locale: offer.locale, confidence: fit, reason: Reason { position, distance } },
-      rank,
-    )
+    keep_better(edit best, @candidate(wanted, offer, Reason { position, distance }, named))
   }
 
-  (try best).0
-}
-
-// The smallest rank wins, and then the first in the list of supported locales.
-type Rank = (Distance, Int, TieBreak)
-type TieBreak = (Int, (Int, Int), Bool, Bool)
-
-// Among offers that are equally near, it prefers one that the person also asked for, then the
-// closest relative, then one in the person's region, and then one in its language's main region.
-fn Matcher.tie_break(self, wanted: Profile, offer: Profile, named: Map<Locale, Int>) -> TieBreak {
-  (
-    named.get(offer.forms.full) else Int.max_value(),
-    kinship(wanted, offer),
-    offer.forms.full.region != wanted.forms.full.region,
-    offer.forms.full != @tables.fill_out(Locale { ..offer.forms.canonical, region: none }),
-  )
+  best
 }
 
 fn Matcher.distance_between(self, wanted: Profile, offer: Profile) -> Distance? {
@@ -318,9 +276,12 @@ pub spec fn Matcher.is_unbeaten(self, winner: Reason?, requested: [Locale]) -> B
   }
 }
 
-// Whether a candidate is a supported locale that says truly how near it is to this request.
+// Whether a candidate is a supported locale that says truly how near it is to this request, and
+// ranks by that.
 spec fn Matcher.answers(self, candidate: Candidate, wanted: Locale) -> Bool {
   @supports(candidate.locale)
     and @distance(wanted, candidate.locale) == candidate.reason.distance
     and @is_confidence(candidate.confidence, wanted, candidate.locale)
+    and candidate.rank.cost == @cost(candidate.reason)
+    and candidate.rank.confidence == Int(candidate.confidence)
 }

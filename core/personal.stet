@@ -104,8 +104,8 @@ fn shorten(edit chain: List<Link>, size: Size) {
   if chain.size > size { chain.remove_range(size - 1, chain.size - 1) }
 }
 
-// Gives each locale its contender's confidence and reason, if it has one.
-fn as_links(locales: [Locale], ranked: [Contender]) -> List<Link> {
+// Gives each locale its candidate's confidence and reason, if it has one.
+fn as_links(locales: [Locale], ranked: [Candidate]) -> List<Link> {
   claim result.size == locales.size
   claim every at, link in result {
     link.locale == locales[at]
@@ -129,11 +129,11 @@ fn as_links(locales: [Locale], ranked: [Contender]) -> List<Link> {
 
 // Extends an ordinary chain by each ranked locale that beats the default, and by that locale's own
 // ordinary chain. The script rule applies to both.
-fn Matcher.personal_chain(self, ordinary: [Locale], ranked: [Contender]) -> List<Locale> {
+fn Matcher.personal_chain(self, ordinary: [Locale], ranked: [Candidate]) -> List<Locale> {
   proved require ordinary.size > 0 and runs_without_repeats(ordinary, ordinary[0], @default_locale)
   proved require every locale in ordinary { @supports(locale) }
   proved require every next in ranked {
-    @supports(next.locale) and next.full == @tables.fill_out(next.locale)
+    @supports(next.locale) and next.filled_out == @tables.fill_out(next.locale)
   }
 
   claim runs_without_repeats(result, ordinary[0], @default_locale)
@@ -158,7 +158,7 @@ fn Matcher.personal_chain(self, ordinary: [Locale], ranked: [Contender]) -> List
     }
 
     if next.locale == @default_locale { break }
-    if not @tables.scripts.allows(given, next.full) or chain.has(next.locale) { continue }
+    if not @tables.scripts.allows(given, next.filled_out) or chain.has(next.locale) { continue }
 
     chain.add(next.locale)
     own = fallback_chain(@tables, @offers, next.locale, @default_locale)
@@ -177,19 +177,11 @@ fn Matcher.personal_chain(self, ordinary: [Locale], ranked: [Contender]) -> List
   chain.into_list() + [@default_locale]
 }
 
-// A supported locale that's in reach, with the request that it answers best.
-type Contender {
-  locale: Locale,
-  full: Locale,
-  confidence: Confidence,
-  reason: Reason,
-  rank: (i128, Size, Int, TieBreak),
-}
-
-// Returns the contenders, the best first. A locale's rank doesn't depend on what else is supported,
-// so among any of them, `choose` would pick the one that comes first here.
-fn Matcher.ranked(self, requested: [Locale]) -> List<Contender> {
-  claim every found in result { @is_contender(found, requested) }
+// Returns each supported locale that's in reach, for the request that it answers best. A locale's
+// rank doesn't depend on what else is supported, so among any of them, `choose` would pick the one
+// that comes first here.
+fn Matcher.ranked(self, requested: [Locale]) -> List<Candidate> {
+  claim every found in result { @is_best_candidate(found, requested) }
   claim every offer in @offers.profiles {
     @is_out_of_reach(requested, offer.locale)
       or any found in result { found.locale == offer.locale }
@@ -201,29 +193,20 @@ fn Matcher.ranked(self, requested: [Locale]) -> List<Contender> {
 
   named = @named_regions(requested)
   requests = requested.map(locale => Profile.new(@tables, locale))
-  var ranked = List<Contender>()
+  var ranked = List<Candidate>()
   for at, offer in @offers.profiles {
-    invariant every found in ranked { @is_contender(found, requested) }
+    invariant every found in ranked { @is_best_candidate(found, requested) }
     invariant every done in @offers.profiles[..at] {
       @is_out_of_reach(requested, done.locale)
         or any found in ranked { found.locale == done.locale }
     }
 
     reason = @best_reason(requests, offer) else continue
-    wanted = requests[reason.position]
-    fit = confidence(wanted, offer)
-    rank = (@cost(reason), reason.position, Int(fit), @tie_break(wanted, offer, named))
-    ranked.push(Contender {
-      locale: offer.locale,
-      full: offer.forms.full,
-      confidence: fit,
-      reason,
-      rank,
-    })
+    ranked.push(@candidate(requests[reason.position], offer, reason, named))
   }
 
   // The sort is stable, so the order of the supported list breaks the last tie.
-  ranked.sort_by(contender => contender.rank)
+  ranked.sort_by(candidate => candidate.rank)
   ranked
 }
 
@@ -269,12 +252,12 @@ spec fn Matcher.is_under_way(self, links: [Locale], ordinary: [Locale]) -> Bool 
     and every locale in links { @supports(locale) and locale != @default_locale }
 }
 
-spec fn Matcher.is_contender(self, found: Contender, requested: [Locale]) -> Bool {
+spec fn Matcher.is_best_candidate(self, found: Candidate, requested: [Locale]) -> Bool {
   @supports(found.locale)
-    and found.full == @tables.fill_out(found.locale)
+    and found.filled_out == @tables.fill_out(found.locale)
     and @is_best_reason(found.reason, requested, found.locale)
     and @is_confidence(found.confidence, requested[found.reason.position], found.locale)
-    and found.rank.0 == @cost(found.reason)
+    and found.rank.cost == @cost(found.reason)
 }
 
 // Whether a locale has a lower total for some request than the default has for any.
@@ -363,11 +346,11 @@ pub proof fn limit_only_shortens(
 
 proof fn comes_before_default(
   matcher: Matcher,
-  ranked: [Contender],
+  ranked: [Candidate],
   requested: [Locale],
   locale: Locale,
 ) {
-  require every found in ranked { matcher.is_contender(found, requested) }
+  require every found in ranked { matcher.is_best_candidate(found, requested) }
   require every later in 0..ranked.size {
     every earlier in 0..later {
       matcher.cost(ranked[earlier].reason) <= matcher.cost(ranked[later].reason)

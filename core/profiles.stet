@@ -48,12 +48,18 @@ pub fn confidence(wanted: Profile, offered: Profile) -> Confidence {
   }
 }
 
-// Returns how many steps each of two locales is below their nearest common ancestor. Smaller is
-// closer, and two that have none come after any that do.
-pub fn kinship(wanted: Profile, offered: Profile) -> (Int, Int) {
+// How many steps each of two locales is below their nearest common ancestor. Smaller is closer.
+pub data Kinship { steps_up: Int, steps_down: Int }
+
+Kinship is Ordered
+
+// Two locales that have no common ancestor come after any that do.
+pub fn kinship(wanted: Profile, offered: Profile) -> Kinship {
   for steps_up, ancestor in wanted.lineage {
-    if offered.lineage.find(ancestor) is some(steps_down) { return (steps_up, steps_down) }
+    if offered.lineage.find(ancestor) is some(steps_down) {
+      return Kinship { steps_up, steps_down }
+    }
   }
 
-  (wanted.lineage.size, 0)
+  Kinship { steps_up: wanted.lineage.size, steps_down: 0 }
 }
