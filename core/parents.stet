@@ -27,6 +27,13 @@ pub fn Parents.new(rows: [ParentRow]) -> Parents fails TableError {
   }
 
   index = Index.new(rows)
+  prove every child: Locale {
+    every parent: Locale {
+      (index.next(child) == parent)
+        == (is_parent(rows, child, parent) and not is_last_ancestor(rows, child, parent))
+    }
+  }
+
   var depths = Map<Locale, Size>()
   for child, _ in index.parents { add_depths(index, child, edit depths) }
   parents = Parents { index, depths }
@@ -167,7 +174,16 @@ fn add_depths(index: Index, start: Locale, edit depths: Map<Locale, Size>) fails
   }
 
   var depth: Size = if next is some(known) { depths[known] + 1 } else { 0 }
-  for locale in reverse path {
+  for at, locale in reverse path {
+    invariant depths_agree(index, depths)
+    invariant every done in path[at..] { depths.has(done) }
+    invariant at == 0
+      or if index.next(path[at - 1]) is some(parent) {
+        depths.has(parent) and depths[parent] < depth
+      }
+
+    invariant every later in path[..at] { not depths.has(later) }
+
     depths[locale] = depth
     depth += 1
   }
