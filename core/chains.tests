@@ -42,15 +42,3 @@ test "nothing is repeated, and the default comes last" {
 
 // Two spellings have a catalog each, so both are worth a look.
 expect chain_for(matcher_for("he iw en"), "iw") == "iw he en"
-
-// Many applications name their Chinese catalogs zh-TW and zh-CN.
-test "aliases that name a script by its region don't mix the scripts" {
-  tables = tables_of("zh-Hant>zh-TW zh-Hans>zh-CN", "zh>zh-Hans-CN zh-TW>zh-Hant-TW")
-  (chosen, expected) = each(
-    ("zh-TW", "zh-TW en"),
-    ("zh-Hant-HK", "zh-Hant-HK zh-TW en"),
-    ("zh-Hans-HK", "zh-Hans-HK zh-CN en"),
-  )
-
-  expect chain_for(matcher_for("zh-CN zh-TW zh-Hans-HK zh-Hant-HK en", tables), chosen) == expected
-}

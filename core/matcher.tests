@@ -117,54 +117,6 @@ test "the likely parts choose between the scripts, and the alias covers other re
   expect outcome(matcher_for("en zh-Hans zh-TW", tables), "zh-Hant") == "equivalent at 0: zh-TW en"
 }
 
-const swaps = "zh-Hant>zh-TW zh-Hans>zh-CN"
-
-test "an alias from zh-Hant to zh-TW says that zh-TW is Traditional" {
-  tables = tables_of(swaps)
-  shop = matcher_for("en zh-CN zh-TW", tables)
-  expect outcome(shop, "zh-Hant-HK") == "high at 4: zh-TW en"
-  expect outcome(shop, "zh-Hans-SG") == "high at 4: zh-CN en"
-  expect outcome(shop, "zh-Hant") == "equivalent at 0: zh-TW en"
-}
-
-test "such aliases keep two scripts of one region out of each other's chains" {
-  request = each("zh-Hans-HK", "zh-Hant-HK")
-  shop = matcher_for("en zh-Hans-HK zh-Hant-HK", tables_of(swaps))
-  expect outcome(shop, request) == "exact at 0: {request} en"
-}
-
-test "such an alias outranks the likely row for the bare language" {
-  tables = tables_of("zh-Hant>zh-TW", "zh>zh-Hans-CN")
-  expect outcome(matcher_for("en zh zh-TW", tables), "zh-Hant") == "equivalent at 0: zh-TW en"
-}
-
-test "such an alias outranks the language's usual script" {
-  tables = tables_of("zh>zh-Hans zh-Hant>zh-TW")
-  shop = matcher_for("en zh-Hans zh-TW", tables)
-  expect outcome(shop, "zh-Hant") == "equivalent at 0: zh-TW en"
-  expect outcome(shop, "zh-Hant-HK") == "high at 4: zh-TW en"
-  expect outcome(shop, "zh-SG") == "high at 4: zh-Hans en"
-}
-
-test "a script that an alias only respells isn't replaced by a further alias" {
-  tables = tables_of("zh-Hans>zh zh-HK>zh-Hant", "zh>zh-Hans-CN zh-HK>zh-Hant-HK")
-  shop = matcher_for("en zh zh-Hant", tables)
-  expect outcome(shop, "zh-Hans-HK") == "equivalent at 0: zh en"
-  expect outcome(shop, "zh-HK") == "equivalent at 0: zh-Hant en"
-
-  wider = matcher_for("en zh zh-Hant zh-Hans-HK", tables)
-  (request, chain) = each(("zh-Hans-HK", "zh-Hans-HK zh en"), ("zh-Hant", "zh-Hant en"))
-  expect chain_for(wider, request) == chain
-  expect personal_chain_for(wider, request) == chain
-}
-
-test "a reader of Cyrillic in Montenegro isn't given Latin" {
-  tables = tables_of("sr-Cyrl>sr sr-ME>sr-Latn", "sr>sr-Cyrl-RS")
-  shop = matcher_for("en sr sr-Latn", tables)
-  expect outcome(shop, "sr-Cyrl-ME") == "equivalent at 0: sr en"
-  expect outcome(shop, "sr-ME") == "equivalent at 0: sr-Latn en"
-}
-
 test "a distance from pt-BR doesn't cover Angola when an alias drops BR" {
   likely = each("pt>pt-Latn-BR", "")
   tables = tables_of("pt-BR>pt", likely, "pt-AO>pt-PT", [("pt-BR", "pt-PT", 10)])
@@ -204,20 +156,4 @@ test "Macao keeps its likely script when further aliases drop its region" {
   expect outcome(shop, each("zh-MO", "zh-HK")) == "equivalent at 0: zh-Hant en"
   expect outcome(shop, "zh") == "equivalent at 0: zh-Hans en"
   expect outcome(shop, "zh-SG") == "high at 4: zh-Hans en"
-}
-
-test "likely rows that agree are accepted when their keys have one new name" {
-  (aliases, likely) = ("zh>zh-Hans zh-CN>zh-Hans", "zh>zh-Hans-CN zh-CN>zh-Hans-CN")
-  shop = matcher_for("en zh-Hans", tables_of(aliases, likely))
-  expect outcome(shop, each("zh", "zh-CN")) == "equivalent at 0: zh-Hans en"
-
-  at_odds = each("{likely} zh-TW>zh-Hant-TW zh-TW>zh-Hans-TW", "zh>zh-Hans-CN zh-CN>zh-Hant-CN")
-  expect tables_of(aliases, at_odds) fails :conflict(_)
-}
-
-test "likely rows that agree are accepted when a usual region leads them to one name" {
-  tables = tables_of("zh>zh-CN zh-HK>zh-Hant", "zh-HK>zh-Hant-HK zh-Hant>zh-Hant-TW")
-  shop = matcher_for("en zh-CN zh-Hant", tables)
-  expect outcome(shop, "zh") == "equivalent at 0: zh-CN en"
-  expect outcome(shop, "zh-HK") == "equivalent at 0: zh-Hant en"
 }

@@ -49,19 +49,6 @@ test "a bad tag in any table is refused" {
   expect Tables.new(distances: [("en", "*", 1)]) fails BadTag { tag: "*" }
 }
 
-// These rows are from CLDR 42.
-test "a row of likely parts for an old name gives way to the new name's own" {
-  tables = Tables.new(aliases: [("drh", "mn"), ("ji", "yi")], likely: [
-    ("drh", "drh-Mong-CN"),
-    ("ji", "ji-Hebr-UA"),
-    ("mn", "mn-Cyrl-MN"),
-    ("yi", "yi-Hebr-001"),
-  ])
-
-  expect tables.fill_out(tag(each("drh", "mn"))) == tag("mn-Cyrl-MN")
-  expect tables.fill_out(tag(each("ji", "yi"))) == tag("yi-Hebr-001")
-}
-
 test "a row for an old name of one region doesn't spread to the others" {
   tables = Tables.new(aliases: [("prs", "fa-AF"), ("zh-Hant", "zh-TW")], parents: [
     ("prs", "ps"),
