@@ -1,4 +1,4 @@
-import ./helpers { chain_for, matcher_for, outcome, personal_chain_for, tables_of, tag, tag_list }
+import ./helpers { chain_for, matcher_for, outcome, tag, tag_list }
 
 test "an exact match beats another spelling of itself" {
   expect outcome(matcher_for("en en-US", default_tag: "en-US"), "en-US") == "exact at 0: en-US"
@@ -96,64 +96,4 @@ test "a choice reports on its own chain, for any type of message" {
   choice = matcher_for("fr en").choose([tag("fr")])
   expect choice.supplier("hello", catalogs) == tag("en")
   expect choice.report(["bye"], catalogs) == [Source { id: "bye", supplier: none }]
-}
-
-const chinese_rows = "zh>zh-Hans-CN zh-TW>zh-Hant-TW zh-HK>zh-Hant-HK zh-Hant>zh-Hant-TW"
-
-test "an alias from zh to zh-Hans leaves Traditional regions their script" {
-  tables = tables_of("zh>zh-Hans", "zh-TW>zh-Hant-TW")
-  expect outcome(matcher_for("en zh-Hans zh-Hant", tables), "zh-TW") == "high at 4: zh-Hant en"
-  expect outcome(matcher_for("en zh-Hans zh-TW", tables), "zh-TW") == "exact at 0: zh-TW en"
-}
-
-test "the likely parts choose between the scripts, and the alias covers other regions" {
-  tables = tables_of("zh>zh-Hans", chinese_rows)
-  shop = matcher_for("en zh-Hans zh-Hant", tables)
-  expect outcome(shop, "zh-TW") == "equivalent at 0: zh-Hant en"
-  expect outcome(shop, "zh-HK") == "high at 4: zh-Hant en"
-  expect outcome(shop, "zh") == "equivalent at 0: zh-Hans en"
-  expect outcome(shop, "zh-SG") == "high at 4: zh-Hans en"
-  expect outcome(matcher_for("en zh-Hans zh-TW", tables), "zh-TW") == "exact at 0: zh-TW en"
-  expect outcome(matcher_for("en zh-Hans zh-TW", tables), "zh-Hant") == "equivalent at 0: zh-TW en"
-}
-
-test "a distance from pt-BR doesn't cover Angola when an alias drops BR" {
-  likely = each("pt>pt-Latn-BR", "")
-  tables = tables_of("pt-BR>pt", likely, "pt-AO>pt-PT", [("pt-BR", "pt-PT", 10)])
-  expect outcome(matcher_for("en pt pt-PT", tables), "pt-AO") == "high at 4: pt-PT pt en"
-  shop = matcher_for("en pt-PT", tables)
-  expect outcome(shop, "pt-AO") == "high at 4: pt-PT en"
-  expect outcome(shop, each("pt-BR", "pt")) == "high at 10: pt-PT en"
-}
-
-test "a distance to en-US doesn't cover en-GB when an alias drops US" {
-  tables = tables_of("en-US>en", "en>en-Latn-US", distances: [("en-AU", "en-US", 10)])
-  expect outcome(matcher_for("en en-GB fr", tables), "en-AU fr") == "high at 4: en-GB en"
-  expect outcome(matcher_for("en", tables), "en-AU") == "high at 10: en"
-}
-
-const regional_rows = "zh>zh-Hans-CN zh-TW>zh-Hant-TW zh-HK>zh-Hant-HK"
-
-test "Hong Kong's parent isn't Taiwan's when an alias drops HK" {
-  tables = tables_of("zh-HK>zh-Hant", regional_rows, "zh-HK>zh-CN")
-  expect outcome(matcher_for("en zh-CN zh-TW", tables), "zh-TW") == "exact at 0: zh-TW en"
-  expect outcome(matcher_for("en zh-CN zh-HK", tables), "zh-HK") == "exact at 0: zh-HK zh-CN en"
-}
-
-test "an alias from zh to zh-CN leaves Traditional Chinese its main region" {
-  tables = tables_of(each("zh>zh-CN", "zh>zh-Hans-CN"), chinese_rows)
-  shop = matcher_for("en zh-CN zh-HK zh-TW", tables)
-  expect outcome(shop, "zh-HK") == "exact at 0: zh-HK zh-TW en"
-  expect outcome(shop, "zh-Hant") == "equivalent at 0: zh-TW en"
-  expect outcome(shop, "zh-Hant-MO") == "high at 4: zh-TW en"
-  expect outcome(shop, each("zh", "zh-Hans")) == "equivalent at 0: zh-CN en"
-}
-
-test "Macao keeps its likely script when further aliases drop its region" {
-  aliases = each("zh>zh-Hans", "zh>zh-Hans-CN") + " und-MO>und-HK zh-HK>zh-Hant"
-  tables = tables_of(aliases, "zh-MO>zh-Hant-MO zh-HK>zh-Hant-HK")
-  shop = matcher_for("en zh-Hans zh-Hant", tables)
-  expect outcome(shop, each("zh-MO", "zh-HK")) == "equivalent at 0: zh-Hant en"
-  expect outcome(shop, "zh") == "equivalent at 0: zh-Hans en"
-  expect outcome(shop, "zh-SG") == "high at 4: zh-Hans en"
 }

@@ -17,6 +17,8 @@ fn out_of_reach(locale: Str) -> Link {
   Link { locale: tag(locale), confidence: :no_match, reason: none }
 }
 
+// Which locales join the chain, and in what order.
+
 test "the chain takes in the person's other languages, until the default would win" {
   shop = matcher_for("en ca es fr")
   expect personal_chain_for(shop, "ca es") == "ca es en"
@@ -29,37 +31,6 @@ test "the chain takes in the person's other languages, until the default would w
 test "if the choice is the default, the chain is the default alone" {
   expect personal_chain_for(matcher_for("en ca es fr"), each("en es", "ja", "")) == "en"
   expect personal_chain_for(matcher_for("en en-GB en-AU"), "en-US") == "en"
-}
-
-test "each locale says how well it would serve alone" {
-  expect matcher_for("en ca es fr").choose_personal(tag_list("ca fr")) == PersonalChoice {
-    locale: tag("ca"),
-    confidence: :exact,
-    reason: Reason { position: 0, distance: 0 },
-    chain: [
-      link("ca", :exact, position: 0, distance: 0),
-      link("fr", :exact, position: 1, distance: 0),
-      link("es", :low, position: 0, distance: 20),
-      out_of_reach("en"),
-    ],
-  }
-}
-
-test "each message comes with its supplier's confidence, and a missing one has neither" {
-  catalogs = catalogs_of([("ca", "a"), ("fr", "a b"), ("es", "b c"), ("en", "a b c d")])
-  choice = matcher_for("en ca es fr").choose_personal(tag_list("ca fr"))
-  sources = choice.report(["a", "b", "c", "d", "e"], catalogs)
-  expect sources == [
-    PersonalSource { id: "a", supplier: link("ca", :exact, position: 0, distance: 0) },
-    PersonalSource { id: "b", supplier: link("fr", :exact, position: 1, distance: 0) },
-    PersonalSource { id: "c", supplier: link("es", :low, position: 0, distance: 20) },
-    PersonalSource { id: "d", supplier: out_of_reach("en") },
-    PersonalSource { id: "e", supplier: none },
-  ]
-
-  for source in sources {
-    expect choice.supplier(source.id, catalogs) == source.supplier
-  }
 }
 
 test "a neighbouring region comes before the default and a later language" {
@@ -78,10 +49,26 @@ test "each locale is followed by its own ordinary chain" {
   expect personal_chain_for(shop, "ca es-MX") == "ca es-MX es es-AR en"
 }
 
+test "an added locale's ordinary chain stops at the default" {
+  shop = matcher_for("es-419 fr es-MX es", default_tag: "es-419")
+  expect personal_chain_for(shop, "fr es-MX") == "fr es-MX es-419"
+}
+
 test "a default that's a neighbour ends the chain" {
   shop = matcher_for("en es-MX es-AR es fr", default_tag: "es-MX")
   expect personal_chain_for(shop, "es-AR fr") == "es-AR es es-MX"
 }
+
+test "the default takes part in a tie from its place in the supported list" {
+  (supported, expected) = each(("ca fr-BE fr-CH", "ca fr-BE fr-CH"), ("ca fr-CH fr-BE", "ca fr-CH"))
+  expect personal_chain_for(matcher_for(supported, default_tag: "fr-CH"), "ca fr-CA") == expected
+}
+
+test "a locale that's supported or requested twice appears once" {
+  expect personal_chain_for(matcher_for("en es ca es en ca"), "ca ca es es") == "ca es en"
+}
+
+// The script rule.
 
 test "the chain keeps to the choice's script" {
   shop = matcher_for("en zh zh-TW uk ru fr")
@@ -120,19 +107,40 @@ test "a row of parents changes the script only in the choice's own chain" {
   ]
 }
 
-test "an added locale's ordinary chain stops at the default" {
-  shop = matcher_for("es-419 fr es-MX es", default_tag: "es-419")
-  expect personal_chain_for(shop, "fr es-MX") == "fr es-MX es-419"
+// Links and reports.
+
+test "each locale says how well it would serve alone" {
+  expect matcher_for("en ca es fr").choose_personal(tag_list("ca fr")) == PersonalChoice {
+    locale: tag("ca"),
+    confidence: :exact,
+    reason: Reason { position: 0, distance: 0 },
+    chain: [
+      link("ca", :exact, position: 0, distance: 0),
+      link("fr", :exact, position: 1, distance: 0),
+      link("es", :low, position: 0, distance: 20),
+      out_of_reach("en"),
+    ],
+  }
 }
 
-test "the default takes part in a tie from its place in the supported list" {
-  (supported, expected) = each(("ca fr-BE fr-CH", "ca fr-BE fr-CH"), ("ca fr-CH fr-BE", "ca fr-CH"))
-  expect personal_chain_for(matcher_for(supported, default_tag: "fr-CH"), "ca fr-CA") == expected
+test "each message comes with its supplier's confidence, and a missing one has neither" {
+  catalogs = catalogs_of([("ca", "a"), ("fr", "a b"), ("es", "b c"), ("en", "a b c d")])
+  choice = matcher_for("en ca es fr").choose_personal(tag_list("ca fr"))
+  sources = choice.report(["a", "b", "c", "d", "e"], catalogs)
+  expect sources == [
+    PersonalSource { id: "a", supplier: link("ca", :exact, position: 0, distance: 0) },
+    PersonalSource { id: "b", supplier: link("fr", :exact, position: 1, distance: 0) },
+    PersonalSource { id: "c", supplier: link("es", :low, position: 0, distance: 20) },
+    PersonalSource { id: "d", supplier: out_of_reach("en") },
+    PersonalSource { id: "e", supplier: none },
+  ]
+
+  for source in sources {
+    expect choice.supplier(source.id, catalogs) == source.supplier
+  }
 }
 
-test "a locale that's supported or requested twice appears once" {
-  expect personal_chain_for(matcher_for("en es ca es en ca"), "ca ca es es") == "ca es en"
-}
+// A limit on the chain's length.
 
 expect Options {}.max_personal_chain is none
 
