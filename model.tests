@@ -1,5 +1,11 @@
 // A slow, plain model of the package, written from README.md and NOTES.md. It only scans rows, and
 // imports nothing, so that a bug in the package can't be in the model too.
+//
+// It's built up in four layers, which come in this order below:
+// - Rows is the five tables as they were written, and gives a tag its new names.
+// - Reading is one way to fill a tag out, by some of the aliases and the likely rows.
+// - Readings has all three of those, and picks the one that a tag calls for.
+// - Model keeps what the readings say of every tag and row, and gives choices and chains.
 
 // There are few subtags, so that rows and requests often meet.
 pub type Language = aa | bb | cc
@@ -60,6 +66,8 @@ pub fn Tag.filled_from(self, other: Tag) -> Tag {
     region: @region else other.region,
   }
 }
+
+// Rows: the tables as they were written.
 
 // A longer list would nearly always let each script lead to the other.
 pub type ScriptRows = List<(Script, Script)> where it.size <= 2
@@ -169,7 +177,7 @@ fn Rows.under_current_names(
     (key, @respelled(guess, implying).filled_from(kept))
   })
 
-  plain = @without_usual_scripts().without_usual_regions()
+  without_usual = @without_usual_scripts().without_usual_regions()
   var inherited = List<(Tag, Tag)>()
   for at, (key, written) in likely {
     if key.is_whole() { continue }
@@ -178,7 +186,7 @@ fn Rows.under_current_names(
     is_repeated = key.region is not none and written.filled_from(key).region == key.region
     guess = if is_repeated { own[at].1.without_region() } else { own[at].1 }
     partial = @names_for_row(key, guess).filter(name => not name.is_whole())
-    inherited += (plain.names_for_row(key, guess) + partial).map(name => {
+    inherited += (without_usual.names_for_row(key, guess) + partial).map(name => {
       (
         name,
         if key.script is none or name.script is none {
@@ -223,154 +231,12 @@ fn Rows.current_likely(self, implying: List<(Tag, Tag)>?) -> List<(Tag, Tag)> {
   implied + giving_way_to(implied, @under_current_names(@likely, implying))
 }
 
-// Whether, in any reading, a row that a swap implies meets an old name's row under a further name,
-// and outranks something that it says. Two written rows would add up there, or disagree.
-pub fn Rows.outranks_a_row(self) -> Bool {
-  reader = @reader()
-  said = giving_way_to(@likely, agreed(@swaps()))
-  [reader.usual, reader.regional, reader.plain].any(names => {
-    [none, some(names.implying)].any(implying => {
-      lent = giving_way_to(said + @likely, names.written.under_current_names(said, implying))
-      names.written.under_current_names(@likely, implying).any(((key, guess)) => {
-        lent.any(row => row.0 == key and guess.filled_from(row.1) != row.1)
-      })
-    })
-  })
-}
-
 fn giving_way_to(others: [(Tag, Tag)], rows: [(Tag, Tag)]) -> List<(Tag, Tag)> {
   rows.filter(row => not others.any(other => other.0 == row.0))
 }
 
-// Some rows as they were written, and their likely parts under current names. In `implying`, no
-// alias has taken a script from a guess.
-data Names { written: Rows, implying: List<(Tag, Tag)>, likely: List<(Tag, Tag)> }
-
-fn Names.new(written: Rows) -> Names {
-  implying = agreed(written.current_likely(none))
-  Names { written, implying, likely: written.current_likely(implying) }
-}
-
-fn Names.undisputed(self) -> Names { Names { ..self, likely: agreed(@likely) } }
-
-// The ways to read a tag. `regional` is as if no alias gave a bare language a script, and `plain`
-// as if none gave it a region either.
-data Reader { usual: Names, regional: Names, plain: Names }
-
-fn Rows.reader(self) -> Reader {
-  Reader {
-    usual: Names.new(self),
-    regional: Names.new(@without_usual_scripts()).undisputed(),
-    plain: Names.new(@without_usual_scripts().without_usual_regions()).undisputed(),
-  }
-}
-
-// A side of a row under its current name, and the region that it named if an alias dropped that.
-data Side { tag: Tag, dropped: Region? = none }
-
-// The rows of parents and distances under current names.
-data Sides { parents: List<(Side, Side)>, distances: List<(Side, Side, u8)> }
-
-fn Reader.sides(self) -> Sides {
-  written = @usual.written
-  Sides {
-    parents: written.parents.map(((child, parent)) => {
-      (@side(child), if parent == und { Side { tag: und } } else { @side(parent) })
-    }),
-    distances: written.distances.map(((from, to, distance)) => (@side(from), @side(to), distance)),
-  }
-}
-
-// The tables once they've been read. There are few tags and reading one is slow, so each is read
-// just once.
-pub type Model {
-  filled_out: Map<Tag, Tag>,
-  with_scripts: Map<Tag, Tag>,
-  rows: Sides,
-  scripts: ScriptRows,
-}
-
-pub fn Rows.model(self) -> Model {
-  reader = @reader()
-  Model {
-    filled_out: Map.of(all_tags(), tag => (tag, reader.fill_out(tag))),
-    with_scripts: Map.of(all_tags(), tag => (tag, reader.with_script(tag))),
-    rows: reader.sides(),
-    scripts: @scripts,
-  }
-}
-
-pub fn Model.fill_out(self, tag: Tag) -> Tag { @filled_out[tag] }
-
-fn Model.with_script(self, tag: Tag) -> Tag { @with_scripts[tag] }
-
 fn agreed(rows: [(Tag, Tag)]) -> List<(Tag, Tag)> {
   rows.filter(row => rows.all(other => other.0 != row.0 or other.1 == row.1))
-}
-
-fn Reader.names_for(self, tag: Tag) -> read Names {
-  if @has_own_region(tag) { return @plain }
-  if @has_own_script(tag) or @loses_row(tag) { @regional } else { @usual }
-}
-
-// Returns the names by which to fill a tag out, and its spelling. One that would lose its row is
-// read as its new name, if that has the right script.
-fn Reader.reading(self, tag: Tag) -> (read Names, Tag) {
-  if @loses_row(tag) and not @has_own_region(tag) and not @has_own_script(tag) {
-    new_name = @regional.written.respelled(tag, @regional.implying)
-    if @usual.fill_out(new_name).script == @regional.fill_out(tag).script {
-      return (@usual, new_name)
-    }
-  }
-
-  (@names_for(tag), tag)
-}
-
-// The usual region has no say where a likely row for a tag's language and script gives one.
-fn Reader.has_own_region(self, tag: Tag) -> Bool {
-  languages = (@plain.written.names(tag) + [@plain.fill_out(tag)]).map(name => name.language)
-  @plain.has_main_region(tag) and @usual.written.aliases.any(alias => {
-    is_usual(alias) and alias.1.region is not none and languages.has(alias.0.language)
-  })
-}
-
-// The usual script has no say where a likely row for a tag's language and region gives one, or the
-// tag keeps its own.
-fn Reader.has_own_script(self, tag: Tag) -> Bool {
-  written = @regional.written
-  home = Tag { language: @regional.fill_out(tag).language, region: written.current(tag).region }
-  @regional.row_script(home) is not none
-    or written.losing_script(tag).any(name => written.is_swapped(name))
-}
-
-// Whether a usual script overrules the row of the first region on a tag's way that has one.
-fn Reader.loses_row(self, tag: Tag) -> Bool {
-  by_row = @regional.written.names(tag).filter_map(name => @regional.row_script(name)).first()
-  script = @usual.fill_out(tag).script
-  by_row is not none and script != by_row and script != @regional.fill_out(tag).script
-}
-
-fn Names.row_script(self, tag: Tag) -> Script? {
-  if tag.region is none { return none }
-  @likely.first_where(row => row.0 == Tag { ..tag, script: none })?.1.script
-}
-
-fn Reader.fill_out(self, tag: Tag) -> Tag {
-  (names, spelling) = @reading(tag)
-  names.fill_out(spelling)
-}
-
-fn Names.fill_out(self, tag: Tag) -> Tag {
-  guess_parts(@likely, @written.respelled(tag, @implying))
-}
-
-fn Names.has_main_region(self, tag: Tag) -> Bool {
-  name = @written.respelled(tag, @implying).filled_from(Tag { script: tag.script })
-  homes = [name, Tag { ..name, language: @fill_out(tag).language }]
-  name.script is not none
-    and name.script == @fill_out(tag).script
-    and name.region is none
-    and @likely.any(((key, guess)) => homes.has(key) and guess.region is not none)
 }
 
 fn guess_parts(likely: [(Tag, Tag)], start: Tag) -> Tag {
@@ -386,17 +252,126 @@ fn guess_parts(likely: [(Tag, Tag)], start: Tag) -> Tag {
   }
 }
 
-// A tag under its current name, with its language and script filled in but not its region.
-fn Reader.with_script(self, tag: Tag) -> Tag {
-  (names, spelling) = @reading(tag)
-  Tag { ..names.fill_out(spelling), region: names.written.current(spelling).region }
+// Reading: one way to fill a tag out.
+
+// `written` may lack some of the aliases, and `likely` is its likely rows under current names.
+// `implying` is those rows too, but no alias has taken a script from a guess.
+data Reading { written: Rows, implying: List<(Tag, Tag)>, likely: List<(Tag, Tag)> }
+
+fn Reading.new(written: Rows) -> Reading {
+  implying = agreed(written.current_likely(none))
+  Reading { written, implying, likely: written.current_likely(implying) }
 }
+
+fn Reading.undisputed(self) -> Reading { Reading { ..self, likely: agreed(@likely) } }
+
+fn Reading.fill_out(self, tag: Tag) -> Tag {
+  guess_parts(@likely, @written.respelled(tag, @implying))
+}
+
+fn Reading.row_script(self, tag: Tag) -> Script? {
+  if tag.region is none { return none }
+  @likely.first_where(row => row.0 == Tag { ..tag, script: none })?.1.script
+}
+
+fn Reading.has_main_region(self, tag: Tag) -> Bool {
+  name = @written.respelled(tag, @implying).filled_from(Tag { script: tag.script })
+  homes = [name, Tag { ..name, language: @fill_out(tag).language }]
+  name.script is not none
+    and name.script == @fill_out(tag).script
+    and name.region is none
+    and @likely.any(((key, guess)) => homes.has(key) and guess.region is not none)
+}
+
+// Readings: which way a tag calls for.
+
+// The ways to read a tag: by all the aliases, as if none gave a bare language a script, and as if
+// none gave it a region either. Its methods pick one of them for a tag, and answer by that.
+data Readings {
+  with_usual_parts: Reading,
+  without_usual_scripts: Reading,
+  without_usual_parts: Reading,
+}
+
+fn Rows.readings(self) -> Readings {
+  Readings {
+    with_usual_parts: Reading.new(self),
+    without_usual_scripts: Reading.new(@without_usual_scripts()).undisputed(),
+    without_usual_parts: Reading.new(@without_usual_scripts().without_usual_regions()).undisputed(),
+  }
+}
+
+fn Readings.reading_for(self, tag: Tag) -> read Reading {
+  if @has_own_region(tag) { return @without_usual_parts }
+  if @has_own_script(tag) or @loses_row(tag) { @without_usual_scripts } else { @with_usual_parts }
+}
+
+// Returns the reading by which to fill a tag out, and its spelling. One that would lose its row is
+// read as its new name, if that has the right script.
+fn Readings.reading_and_spelling(self, tag: Tag) -> (read Reading, Tag) {
+  if @loses_row(tag) and not @has_own_region(tag) and not @has_own_script(tag) {
+    new_name = @without_usual_scripts.written.respelled(tag, @without_usual_scripts.implying)
+    if @with_usual_parts.fill_out(new_name).script == @without_usual_scripts.fill_out(tag).script {
+      return (@with_usual_parts, new_name)
+    }
+  }
+
+  (@reading_for(tag), tag)
+}
+
+// The usual region has no say where a likely row for a tag's language and script gives one.
+fn Readings.has_own_region(self, tag: Tag) -> Bool {
+  names = @without_usual_parts.written.names(tag) + [@without_usual_parts.fill_out(tag)]
+  languages = names.map(name => name.language)
+  @without_usual_parts.has_main_region(tag) and @with_usual_parts.written.aliases.any(alias => {
+    is_usual(alias) and alias.1.region is not none and languages.has(alias.0.language)
+  })
+}
+
+// The usual script has no say where a likely row for a tag's language and region gives one, or the
+// tag keeps its own.
+fn Readings.has_own_script(self, tag: Tag) -> Bool {
+  written = @without_usual_scripts.written
+  home = Tag {
+    language: @without_usual_scripts.fill_out(tag).language,
+    region: written.current(tag).region,
+  }
+
+  @without_usual_scripts.row_script(home) is not none
+    or written.losing_script(tag).any(name => written.is_swapped(name))
+}
+
+// Whether a usual script overrules the row of the first region on a tag's way that has one.
+fn Readings.loses_row(self, tag: Tag) -> Bool {
+  by_row = @without_usual_scripts.written.names(tag)
+    .filter_map(name => @without_usual_scripts.row_script(name))
+    .first()
+  script = @with_usual_parts.fill_out(tag).script
+  by_row is not none and script != by_row and script != @without_usual_scripts.fill_out(tag).script
+}
+
+fn Readings.fill_out(self, tag: Tag) -> Tag {
+  (reading, spelling) = @reading_and_spelling(tag)
+  reading.fill_out(spelling)
+}
+
+// A tag under its current name, with its language and script filled in but not its region.
+fn Readings.with_script(self, tag: Tag) -> Tag {
+  (reading, spelling) = @reading_and_spelling(tag)
+  Tag { ..reading.fill_out(spelling), region: reading.written.current(spelling).region }
+}
+
+// A side of a row under its current name, and the region that it named if an alias dropped that.
+data Side { tag: Tag, dropped: Region? = none }
+
+// The rows of parents and distances under current names.
+data Sides { parents: List<(Side, Side)>, distances: List<(Side, Side, u8)> }
 
 // A side that's written with no region has none, if it had none under some name in its final
 // language and script.
-fn Reader.side(self, written: Tag) -> Side {
+fn Readings.side(self, written: Tag) -> Side {
   tag = @with_script(written)
-  names = @names_for(written).written.names(written)
+  names = @reading_for(written).written.names(written)
   if written.region is not none {
     regions = names.filter_map(name => name.region)
     return Side { tag, dropped: if tag.region is none { regions.last() } else { none } }
@@ -405,6 +380,44 @@ fn Reader.side(self, written: Tag) -> Side {
   is_general = names.any(name => name.language == tag.language and tag.without_region().fits(name))
   Side { tag: if is_general { tag.without_region() } else { tag } }
 }
+
+fn Readings.sides(self) -> Sides {
+  written = @with_usual_parts.written
+  Sides {
+    parents: written.parents.map(((child, parent)) => {
+      (@side(child), if parent == und { Side { tag: und } } else { @side(parent) })
+    }),
+    distances: written.distances.map(((from, to, distance)) => (@side(from), @side(to), distance)),
+  }
+}
+
+// Model: ancestors, choices and chains.
+
+// The tables once they've been read, which is what the tests ask for answers. There are few tags
+// and reading one is slow, so each is read just once.
+pub type Model {
+  filled_out: Map<Tag, Tag>,
+  with_scripts: Map<Tag, Tag>,
+  rows: Sides,
+  scripts: ScriptRows,
+}
+
+pub fn Rows.model(self) -> Model {
+  readings = @readings()
+  Model {
+    filled_out: Map.of(all_tags(), tag => (tag, readings.fill_out(tag))),
+    with_scripts: Map.of(all_tags(), tag => (tag, readings.with_script(tag))),
+    rows: readings.sides(),
+    scripts: @scripts,
+  }
+}
+
+pub fn Model.fill_out(self, tag: Tag) -> Tag { @filled_out[tag] }
+
+fn Model.with_script(self, tag: Tag) -> Tag { @with_scripts[tag] }
+
+// A tag in a climb, and the region that it was reached from if it's that region's ordinary parent.
+data Step { tag: Tag, from: Region? = none }
 
 // A row for a dropped region doesn't apply where the climb has come from another region.
 fn parent_in(rows: [(Side, Side)], step: Step) -> Step? {
@@ -422,9 +435,6 @@ fn parent_in(rows: [(Side, Side)], step: Step) -> Step? {
   Step { tag, from: if is_ordinary { step.tag.region } else { none } }
 }
 
-// A tag in a climb, and the region that it was reached from if it's that region's ordinary parent.
-data Step { tag: Tag, from: Region? = none }
-
 pub fn Model.lineage(self, tag: Tag) -> List<Tag> {
   var step = Step { tag: @with_script(tag) }
   var lineage: List<Tag> = [step.tag]
@@ -435,68 +445,6 @@ pub fn Model.lineage(self, tag: Tag) -> List<Tag> {
 
   lineage
 }
-
-pub type Fault = conflict(Text) | alias_loop | parent_loop
-
-// Returns every reason to refuse the rows.
-pub fn Rows.faults(self) -> List<Fault> {
-  // Sifting tries the aliases and likely rows first, and those only need one reading.
-  has_sides = not (@parents.is_empty() and @distances.is_empty())
-  current = if has_sides { @reader().sides() } else { Sides { parents: [], distances: [] } }
-  parents = current.parents.map(((child, parent)) => (child.tag, parent.tag))
-  distances = current.distances.map(((from, to, distance)) => ((from.tag, to.tag), distance))
-  var faults = List<Fault>()
-  if disagree(@aliases) { faults.push(:conflict("aliases")) }
-  if disagree(Names.new(self).likely) { faults.push(:conflict("likely")) }
-  if disagree(parents) { faults.push(:conflict("parents")) }
-  if disagree(distances) { faults.push(:conflict("distances")) }
-  if @aliases.any(((key, _)) => @renamed(@current(key)) is not none) { faults.push(:alias_loop) }
-  if parents.any(((child, _)) => climbs_forever(current.parents, child)) {
-    faults.push(:parent_loop)
-  }
-
-  faults
-}
-
-fn disagree<K: Equal, V: Equal>(rows: [(K, V)]) -> Bool {
-  rows.any(a => rows.any(b => a.0 == b.0 and a.1 != b.1))
-}
-
-// A climb that ends uses each row at most once, and drops at most one region before and after it.
-fn climbs_forever(parents: [(Side, Side)], start: Tag) -> Bool {
-  var step = Step { tag: start }
-  for _ in 0..2 * parents.size + 2 { step = parent_in(parents, step) else return false }
-  true
-}
-
-// Most generated tables have a loop or a conflict. This adds their rows one at a time, and returns
-// the good ones, and each table that a bad one would have made.
-pub fn Rows.sift(self) -> (Rows, List<Rows>) {
-  var good = Rows { scripts: @scripts }, bad = List<Rows>()
-  for row in @aliases {
-    good.grow_to(Rows { ..good, aliases: good.aliases + [row] }, edit bad)
-  }
-
-  for row in @likely {
-    good.grow_to(Rows { ..good, likely: good.likely + [row] }, edit bad)
-  }
-
-  for row in @parents {
-    good.grow_to(Rows { ..good, parents: good.parents + [row] }, edit bad)
-  }
-
-  for row in @distances {
-    good.grow_to(Rows { ..good, distances: good.distances + [row] }, edit bad)
-  }
-
-  (good, bad)
-}
-
-fn Rows.grow_to(edit self, take larger: Rows, edit bad: List<Rows>) {
-  if larger.faults().is_empty() { self = larger } else { bad.push(larger) }
-}
-
-pub fn Rows.without_bad_rows(self) -> Rows { @sift().0 }
 
 // The three numbers of `Options`, with the defaults that README.md gives.
 pub data Costs { other_region: u8 = 4, later_request: u8 = 5, max_distance: u8 = 50 }
@@ -652,4 +600,85 @@ pub fn shortened(personal: [Tag], ordinary: [Tag], limit: Size) -> List<Tag> {
   }
 
   chain
+}
+
+// Which tables are refused, and which ones a test should use.
+
+pub type Fault = conflict(Text) | alias_loop | parent_loop
+
+// Returns every reason to refuse the rows.
+pub fn Rows.faults(self) -> List<Fault> {
+  // Sifting tries the aliases and likely rows first, and those only need one reading.
+  has_sides = not (@parents.is_empty() and @distances.is_empty())
+  current = if has_sides { @readings().sides() } else { Sides { parents: [], distances: [] } }
+  parents = current.parents.map(((child, parent)) => (child.tag, parent.tag))
+  distances = current.distances.map(((from, to, distance)) => ((from.tag, to.tag), distance))
+  var faults = List<Fault>()
+  if disagree(@aliases) { faults.push(:conflict("aliases")) }
+  if disagree(Reading.new(self).likely) { faults.push(:conflict("likely")) }
+  if disagree(parents) { faults.push(:conflict("parents")) }
+  if disagree(distances) { faults.push(:conflict("distances")) }
+  if @aliases.any(((key, _)) => @renamed(@current(key)) is not none) { faults.push(:alias_loop) }
+  if parents.any(((child, _)) => climbs_forever(current.parents, child)) {
+    faults.push(:parent_loop)
+  }
+
+  faults
+}
+
+fn disagree<K: Equal, V: Equal>(rows: [(K, V)]) -> Bool {
+  rows.any(a => rows.any(b => a.0 == b.0 and a.1 != b.1))
+}
+
+// A climb that ends uses each row at most once, and drops at most one region before and after it.
+fn climbs_forever(parents: [(Side, Side)], start: Tag) -> Bool {
+  var step = Step { tag: start }
+  for _ in 0..2 * parents.size + 2 { step = parent_in(parents, step) else return false }
+  true
+}
+
+// Most generated tables have a loop or a conflict. This adds their rows one at a time, and returns
+// the good ones, and each table that a bad one would have made.
+pub fn Rows.sift(self) -> (Rows, List<Rows>) {
+  var good = Rows { scripts: @scripts }, bad = List<Rows>()
+  for row in @aliases {
+    good.grow_to(Rows { ..good, aliases: good.aliases + [row] }, edit bad)
+  }
+
+  for row in @likely {
+    good.grow_to(Rows { ..good, likely: good.likely + [row] }, edit bad)
+  }
+
+  for row in @parents {
+    good.grow_to(Rows { ..good, parents: good.parents + [row] }, edit bad)
+  }
+
+  for row in @distances {
+    good.grow_to(Rows { ..good, distances: good.distances + [row] }, edit bad)
+  }
+
+  (good, bad)
+}
+
+fn Rows.grow_to(edit self, take larger: Rows, edit bad: List<Rows>) {
+  if larger.faults().is_empty() { self = larger } else { bad.push(larger) }
+}
+
+pub fn Rows.without_bad_rows(self) -> Rows { @sift().0 }
+
+// Whether, in any reading, a row that a swap implies meets an old name's row under a further name,
+// and outranks something that it says. Two written rows would add up there, or disagree.
+pub fn Rows.outranks_a_row(self) -> Bool {
+  readings = @readings()
+  said = giving_way_to(@likely, agreed(@swaps()))
+  [readings.with_usual_parts, readings.without_usual_scripts, readings.without_usual_parts].any(
+    reading => {
+      [none, some(reading.implying)].any(implying => {
+        lent = giving_way_to(said + @likely, reading.written.under_current_names(said, implying))
+        reading.written.under_current_names(@likely, implying).any(((key, guess)) => {
+          lent.any(row => row.0 == key and guess.filled_from(row.1) != row.1)
+        })
+      })
+    }
+  )
 }
