@@ -1,5 +1,5 @@
-// The limits that README.md gives. Each is an answer that may surprise a user, and that they may
-// have come to rely on.
+// Limits that README.md gives. Each is an answer that may surprise a user, and that they may have
+// come to rely on.
 
 import ./header { parse_header_lossy }
 import ./helpers {
@@ -75,8 +75,9 @@ test "an alias that changes the language and adds a region narrows its rows" {
 }
 
 test "an alias that changes the language loses a script that no likely row implies" {
-  tables = tables_of("cmn-Hant>zh-TW cmn-Hans>zh-CN")
-  expect outcome(matcher_for("en zh-CN zh-TW", tables), "cmn-Hant-HK") == "high at 4: zh-CN en"
+  (likely, expected) = each(("", "high at 4: zh-CN en"), ("zh-TW>zh-Hant", "high at 4: zh-TW en"))
+  tables = tables_of("cmn-Hant>zh-TW cmn-Hans>zh-CN", likely)
+  expect outcome(matcher_for("en zh-CN zh-TW", tables), "cmn-Hant-HK") == expected
 }
 
 test "an alias that only drops a script can lead to another, if no likely row implies it" {
