@@ -592,7 +592,7 @@ pub fn Model.personal_chain(
   }
 }
 
-// Returns what a limit leaves of a personal chain. Rule 9 of NOTES.md spares the ordinary one.
+// Returns what a limit leaves of a personal chain. Rule 7 of NOTES.md spares the ordinary one.
 pub fn shortened(personal: [Tag], ordinary: [Tag], limit: Size) -> List<Tag> {
   var chain = copy personal
   while chain.size > max(limit, 2) and not ordinary.has(chain[chain.size - 2]) {
