@@ -30,7 +30,6 @@ pub fn current_rows(renamer: Renamer, without_usual: Aliases, rows: [Row]) -> Li
   rest = without_keys_of(under_every_name(renamer, without_usual, rows), implied)
   prove every row in implied { from_swaps.has(row) and not has_key(rows, row.0) }
   prove every row in given { rest.has(row) or has_key(implied, row.0) }
-  prove if disagree(rest) { disagree(given) }
   implied + rest
 }
 

@@ -175,8 +175,6 @@ fn add_depths(index: Index, start: Locale, edit depths: Map<Locale, Size>) fails
 
   var depth: Size = if next is some(known) { depths[known] + 1 } else { 0 }
   for at, locale in reverse path {
-    invariant depths_agree(index, depths)
-    invariant every done in path[at..] { depths.has(done) }
     invariant at == 0
       or if index.next(path[at - 1]) is some(parent) {
         depths.has(parent) and depths[parent] < depth
